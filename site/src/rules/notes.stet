@@ -1,0 +1,66 @@
+// What the field notes can say, and whether a row of skeletons agrees with them.
+import ./bones { Bone, Mount }
+import ./catalog { Trait }
+
+pub type Note =
+  | together(Bone, Bone)
+  | apart(Bone, Bone)
+  | belonged(Bone, Trait)
+  | measured(Bone, letters: Int)
+  | present(Trait)
+
+// Whether this skeleton is the kind of thing that the note reports, or for `apart`, denies.
+pub fn Note.describes(self, mount: Mount) -> Bool {
+  match self {
+    :together(first, second) | :apart(first, second) => mount.has(first) and mount.has(second)
+    :belonged(bone, kind) => mount.has(bone) and mount.traits().has(kind)
+    :measured(bone, letters) => mount.has(bone) and mount.spelling().size == letters
+    :present(kind) => mount.traits().has(kind)
+  }
+}
+
+pub fn Note.is_true_of(self, mounts: [Mount]) -> Bool {
+  is_found = mounts.any(mount => @describes(mount))
+  if self is :apart(_, _) { not is_found } else { is_found }
+}
+
+// The bones that the note names.
+pub fn Note.bones(self) -> List<Bone> {
+  match self {
+    :together(first, second) | :apart(first, second) => [first, second]
+    :belonged(bone, _) | :measured(bone, _) => [bone]
+    :present(_) => []
+  }
+}
+
+// The player's goal: every mount is a built-in word, and they agree with every note.
+pub fn fits(mounts: [Mount], notes: [Note]) -> Bool {
+  mounts.all(mount => mount.is_word()) and notes.all(note => note.is_true_of(mounts))
+}
+
+// Everything that the diggers might have written about these skeletons.
+pub fn true_notes(originals: [Mount]) -> List<Note> {
+  claim every note in result { note.is_true_of(originals) }
+
+  originals
+    .flat_map(mount => notes_about(mount, originals))
+    .filter(note => note.is_true_of(originals))
+}
+
+fn notes_about(mount: Mount, originals: [Mount]) -> List<Note> {
+  var found = List<Note>()
+  for kind in mount.traits() { found.push(:present(kind)) }
+  for role in bones.Role.all {
+    bone = mount.bone(role)
+    found.push(:measured(bone, mount.spelling().size))
+    for kind in mount.traits() { found.push(:belonged(bone, kind)) }
+    for other in originals {
+      for later in bones.Role.all.filter(it => Int(it) > Int(role)) {
+        partner = other.bone(later)
+        found.push(if other == mount { :together(bone, partner) } else { :apart(bone, partner) })
+      }
+    }
+  }
+
+  found
+}
