@@ -5,14 +5,17 @@ import ./catalog
 pub type Role = head | middle | tail
 Role is Json
 
-// A chunk of a word. No two bones in a collection have the same role and the same letters.
-pub data Bone { role: Role, letters: Text }
+// A bone's label has room for four letters.
+pub type Chunk = Text where 1 <= it.size <= 4
+
+// No two bones in a collection have the same role and the same letters.
+pub data Bone { role: Role, letters: Chunk }
 
 // One skeleton.
-pub data Mount { head: Text, middle: Text, tail: Text }
+pub data Mount { head: Chunk, middle: Chunk, tail: Chunk }
 Mount is Json
 
-pub fn Mount.letters(self, role: Role) -> Str {
+pub fn Mount.letters(self, role: Role) -> read Chunk {
   match role {
     :head => @head
     :middle => @middle
@@ -101,5 +104,5 @@ fn Mount.fitted_with(self, bone: Bone) -> Mount {
 // Reads a skeleton that's written as "g-oa-t".
 pub fn Mount.parse(text: Str) -> Mount? {
   [head, middle, tail] = text.split('-').list() else return none
-  Mount { head, middle, tail }
+  Mount { head: try Chunk.of(head), middle: try Chunk.of(middle), tail: try Chunk.of(tail) }
 }

@@ -1,5 +1,5 @@
 // Finds every way to group a collection's bones into built-in words.
-import ./bones { Mount, has_no_repeats, is_regrouping, is_same_grouping }
+import ./bones { Chunk, Mount, has_no_repeats, is_regrouping, is_same_grouping }
 
 // Each grouping has its heads in the order of `originals`, so that none is listed twice.
 pub fn all_groupings(originals: [Mount]) -> List<List<Mount>> {
@@ -32,12 +32,12 @@ pub fn all_groupings(originals: [Mount]) -> List<List<Mount>> {
 }
 
 // The same bones as `originals`, and every skeleton is a word.
-pub fn is_respectable(mounts: [Mount], originals: [Mount]) -> Bool {
+pub spec fn is_respectable(mounts: [Mount], originals: [Mount]) -> Bool {
   is_regrouping(mounts, originals) and mounts.all(mount => mount.is_word())
 }
 
 // The words that this head makes with any middle and any tail of the collection.
-pub fn words_headed(head: Str, originals: [Mount]) -> List<Mount> {
+pub fn words_headed(head: Chunk, originals: [Mount]) -> List<Mount> {
   claim every word in result { word.head == head and word.is_word() }
   claim every one in originals {
     every other in originals {
@@ -49,7 +49,7 @@ pub fn words_headed(head: Str, originals: [Mount]) -> List<Mount> {
   originals.flat_map(one => words_starting(head, one.middle, originals))
 }
 
-fn words_starting(head: Str, middle: Str, originals: [Mount]) -> List<Mount> {
+fn words_starting(head: Chunk, middle: Chunk, originals: [Mount]) -> List<Mount> {
   claim every word in result { word.head == head and word.is_word() }
   claim every other in originals {
     word = Mount { head, middle, tail: other.tail }

@@ -24,6 +24,12 @@ pub fn Note.is_true_of(self, mounts: [Mount]) -> Bool {
   if self is :apart(_, _) { not is_found } else { is_found }
 }
 
+// No note depends on which plinth a skeleton stands on.
+pub proof fn order_is_ignored(note: Note, mounts: [Mount], others: [Mount]) {
+  require bones.is_same_grouping(mounts, others)
+  claim note.is_true_of(mounts) == note.is_true_of(others)
+}
+
 // The bones that the note names.
 pub fn Note.bones(self) -> List<Bone> {
   match self {
