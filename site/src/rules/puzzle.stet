@@ -31,7 +31,7 @@ pub fn Puzzle.of(originals: [Mount], edit rng: Rng) -> Puzzle? {
   if originals.is_empty() or not has_no_repeats(originals) { return none }
   if not originals.all(mount => mount.is_word()) { return none }
 
-  var start = try most_muddled(all_groupings(originals), originals)
+  var start = try best_start(all_groupings(originals), originals)
   rng.shuffle(edit start)
   if not is_regrouping(start, originals) { return none }
   if not start.all(mount => mount.is_word() and not originals.has(mount)) { return none }
@@ -39,11 +39,17 @@ pub fn Puzzle.of(originals: [Mount], edit rng: Rng) -> Puzzle? {
   Puzzle { originals, start, notes: try write_notes(originals, edit rng) }
 }
 
-// Of the groupings in which no skeleton is right, the one with the fewest bones rightly paired.
-pub fn most_muddled(groupings: [List<Mount>], originals: [Mount]) -> List<Mount>? {
+// Of the groupings in which no skeleton is right, the one that makes the best exhibition. Its words
+// are things that the catalog knows about, and few of them are nearly right.
+pub fn best_start(groupings: [List<Mount>], originals: [Mount]) -> List<Mount>? {
   groupings
     .filter(mounts => not mounts.any(mount => originals.has(mount)))
-    .min_by(mounts => mounts.count(mount => originals.any(it => is_one_bone_off(mount, it))))
+    .min_by(mounts => mounts.sum(mount => drawbacks(mount, originals)))
+}
+
+fn drawbacks(mount: Mount, originals: [Mount]) -> Int {
+  obscurity = if mount.traits().is_empty() { 2 } else { 0 }
+  obscurity + originals.count(original => is_one_bone_off(mount, original))
 }
 
 fn is_one_bone_off(mount: Mount, original: Mount) -> Bool {

@@ -11,7 +11,7 @@ edible: taffy tart toast toffee treat tripe trout turkey turnip veal waffle waln
 edible: winkle wrap yam yeast yolk
 
 animal: badger bass basset bat bear beast bird boar bream buck bug bull bunny calf carp cat cattle
-animal: chick chimp chub clam cob cock cockle cod colt conger coot cow crab crane crow cub cur dace
+animal: chick chimp chub clam cob cockle cod colt conger coot cow crab crane crow cub cur dace
 animal: deer dipper dog doggy donkey dove drake duck falcon fawn ferret filly finch fish foal fowl
 animal: fox frog gander gannet geese gibbon gnat goat goose grouse grub gull guppy hake hare hart
 animal: hawk hen hind hog hornet horse hound jackal jay kid kipper kite kitten kitty lamb lark leech

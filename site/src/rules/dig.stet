@@ -1,0 +1,81 @@
+// Digs up a collection: a few specimens whose bones can be mixed up into other words.
+import json { Json }
+import random { Rng }
+import ./bones { Mount }
+import ./groupings { all_groupings }
+import ./manners
+import ./puzzle { Puzzle, best_start }
+import ./specimens
+
+// `groupings` is the fewest ways that a collection's bones may make words, before any notes.
+pub table Wing | title: Str       | skeletons: Int | groupings: Int {
+  cabinet      | "The Cabinet"    | 3              | 4
+  gallery      | "The Gallery"    | 4              | 10
+  hall         | "The Great Hall" | 5              | 24
+  rotunda      | "The Rotunda"    | 6              | 60
+  vaults       | "The Vaults"     | 4              | 5
+}
+
+Wing is Json
+
+pub fn Wing.has_long_words(self) -> Bool { self == :vaults }
+
+pub const collections_per_wing = 500
+
+pub type Number = Int where 1 <= it <= collections_per_wing
+
+pub data Collection { wing: Wing, number: Number }
+Collection is Json
+
+// A search that has stalled is better started afresh.
+const steps_per_attempt = 150
+
+// A collection has the same puzzle for everyone, so that a link to it can be shared.
+pub fn Collection.dig(self) -> Puzzle {
+  var rng = random.stream(@number, Int(@wing))
+  loop {
+    originals = search(@wing, edit rng) else continue
+    if Puzzle.of(originals, edit rng) is some(found) { return found }
+  }
+}
+
+// Few sets of specimens can be mixed up, so this replaces one at a time, and keeps what helps.
+fn search(wing: Wing, edit rng: Rng) -> List<Mount>? {
+  pool = if wing.has_long_words() { specimens.long } else { specimens.short }
+  var best = List<Mount>(), best_score = 0
+  for _ in 0..steps_per_attempt {
+    var tried = copy best
+    if tried.size == wing.skeletons { _ = tried.remove(rng.below(tried.size)) }
+    spare = pool.filter(specimen => not tried.any(mount => mount.shares_a_bone(specimen)))
+    tried.push(try rng.choice(spare))
+    if manners.can_spell_something_rude(tried) { continue }
+
+    found = all_groupings(tried)
+    is_full = tried.size == wing.skeletons
+    if is_full and found.size >= wing.groupings and has_good_start(found, tried) { return tried }
+
+    score = promise(found, tried)
+    if score >= best_score or best.size < wing.skeletons { (best, best_score) = (tried, score) }
+  }
+
+  none
+}
+
+// At least half of the starting words name things, and moving only heads, only middles or only
+// tails won't mend them.
+fn has_good_start(found: [List<Mount>], originals: [Mount]) -> Bool {
+  start = best_start(found, originals) else return false
+  2 * start.count(mount => mount.traits().is_empty()) <= start.size
+    and bones.Role.all.all(role => not is_only_wrong_in(role, start, originals))
+}
+
+fn is_only_wrong_in(role: bones.Role, mounts: [Mount], originals: [Mount]) -> Bool {
+  kept = bones.Role.all.filter(other => other != role)
+  mounts.all(mount => originals.any(it => kept.all(other => it.has(mount.bone(other)))))
+}
+
+// A specimen that's in every grouping can't be mixed up, so freeing it counts for most.
+fn promise(found: [List<Mount>], originals: [Mount]) -> Int {
+  free = originals.count(mount => found.any(grouping => not grouping.has(mount)))
+  100 * free + min(found.size, 99)
+}
