@@ -8,12 +8,13 @@ import ./puzzle { Puzzle, best_start }
 import ./specimens
 
 // `groupings` is the fewest ways that a collection's bones may make words, before any notes.
-pub table Wing | title: Str       | skeletons: Int | groupings: Int {
-  cabinet      | "The Cabinet"    | 3              | 4
-  gallery      | "The Gallery"    | 4              | 10
-  hall         | "The Great Hall" | 5              | 24
-  rotunda      | "The Rotunda"    | 6              | 60
-  vaults       | "The Vaults"     | 4              | 5
+// `plain_words` is how many of the starting words may be ones that have no traits, such as THUS.
+pub table Wing | title: Str       | skeletons: Int | groupings: Int | plain_words: Int {
+  cabinet      | "The Cabinet"    | 3              | 4              | 0
+  gallery      | "The Gallery"    | 4              | 10             | 0
+  hall         | "The Great Hall" | 5              | 24             | 1
+  rotunda      | "The Rotunda"    | 6              | 60             | 1
+  vaults       | "The Vaults"     | 4              | 5              | 1
 }
 
 Wing is Json
@@ -27,12 +28,15 @@ pub type Number = Int where 1 <= it <= collections_per_wing
 pub data Collection { wing: Wing, number: Number }
 Collection is Json
 
+// Any seed would do, and this one makes a friendly first collection.
+const seed = 2048
+
 // A search that has stalled is better started afresh.
 const steps_per_attempt = 150
 
 // A collection has the same puzzle for everyone, so that a link to it can be shared.
 pub fn Collection.dig(self) -> Puzzle {
-  var rng = random.stream(@number, Int(@wing))
+  var rng = random.stream(seed, Int(@wing) * collections_per_wing + @number)
   loop {
     originals = search(@wing, edit rng) else continue
     if Puzzle.of(originals, edit rng) is some(found) { return found }
@@ -51,8 +55,7 @@ fn search(wing: Wing, edit rng: Rng) -> List<Mount>? {
     if manners.can_spell_something_rude(tried) { continue }
 
     found = all_groupings(tried)
-    is_full = tried.size == wing.skeletons
-    if is_full and found.size >= wing.groupings and has_good_start(found, tried) { return tried }
+    if suits(wing, tried, found) { return tried }
 
     score = promise(found, tried)
     if score >= best_score or best.size < wing.skeletons { (best, best_score) = (tried, score) }
@@ -61,12 +64,12 @@ fn search(wing: Wing, edit rng: Rng) -> List<Mount>? {
   none
 }
 
-// At least half of the starting words name things, and moving only heads, only middles or only
-// tails won't mend them.
-fn has_good_start(found: [List<Mount>], originals: [Mount]) -> Bool {
+// Moving only heads, only middles or only tails mustn't be enough to mend the start.
+fn suits(wing: Wing, originals: [Mount], found: [List<Mount>]) -> Bool {
+  if originals.size < wing.skeletons or found.size < wing.groupings { return false }
   start = best_start(found, originals) else return false
-  2 * start.count(mount => mount.traits().is_empty()) <= start.size
-    and bones.Role.all.all(role => not is_only_wrong_in(role, start, originals))
+  start.count(mount => mount.traits().is_empty()) <= wing.plain_words
+    and not bones.Role.all.any(role => is_only_wrong_in(role, start, originals))
 }
 
 fn is_only_wrong_in(role: bones.Role, mounts: [Mount], originals: [Mount]) -> Bool {
