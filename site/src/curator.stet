@@ -1,0 +1,34 @@
+// The page's state: which collection is open, and what has been done to it.
+import router
+import storage
+import ./rules/bones { Swap }
+import ./rules/dig { Collection, Number, Wing }
+import ./rules/game { Game, Progress }
+import ./rules/journal { Journal }
+
+live store = storage.slot("the-wrong-head", Journal())
+
+// This is only read as the page opens, so that play in another tab doesn't change this one's room.
+var resumed = @store.value.latest()
+
+pub live collection = collection_in_address() else @resumed
+live puzzle = @collection.dig()
+live progress = @store.value.progress_in(@collection)
+pub live game = Game(@puzzle, @progress)
+
+fn collection_in_address() -> Collection? {
+  wing = try Wing.from_name(try router.query("wing"))
+  Collection { wing, number: try Number.of(try router.query("number")?.to_int()) }
+}
+
+pub fn swap(made: Swap) {
+  if @game.is_solved() { return }
+  var after = copy @progress
+  after.swaps.push(made)
+  save(after)
+}
+
+fn save(after: Progress) {
+  open = @collection
+  @store.change(it => it.write(open, after))
+}

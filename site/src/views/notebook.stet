@@ -1,0 +1,71 @@
+// The old field notes, each marked with whether the exhibits agree with it now.
+import icons { Icon }
+import ../curator
+import ../rules/bones { Bone }
+import ../rules/notes { Note }
+
+const places: List<Text> = [
+  "the north trench",
+  "below the chalk",
+  "the old riverbed",
+  "by lamplight",
+  "in heavy rain",
+  "the quarry floor",
+  "after the landslip",
+]
+
+pub view Notebook() {
+  <aside class="notebook light" aria-label="Field notes">
+    <h2>"Field notes"</h2>
+    <ol class="notes">
+      for i, note in curator.game.puzzle.notes key i {
+        <Entry note={note} dateline={dateline(curator.collection.number, i)}/>
+      }
+    </ol>
+  </aside>
+}
+
+view Entry(note: Note, dateline: Str) {
+  live agrees = note.is_true_of(curator.game.mounts)
+
+  <li class="note" class.agrees={@agrees}>
+    <small>{dateline}</small>
+    <p><Wording note={note}/></p>
+    <span class="verdict" role="img" aria-label={if @agrees { "Agrees" } else { "Disagrees" }}>
+      <Icon name={if @agrees { icons.check } else { icons.x }}/>
+    </span>
+  </li>
+}
+
+view Wording(note: Note) {
+  match note {
+    :together(first, second) => {
+      "The " <Mention bone={first}/> " and the " <Mention bone={second}/> " were found together."
+    }
+    :apart(first, second) => {
+      "The " <Mention bone={first}/> " and the " <Mention bone={second}/> " came from "
+      <em>"different creatures"</em> "."
+    }
+    :belonged(bone, kind) => {
+      "The " <Mention bone={bone}/> " belonged to " <em>{kind.phrase}</em> "."
+    }
+    :measured(bone, letters) => {
+      "The " <Mention bone={bone}/> " belonged to a word of " <em>"{letters} letters"</em> "."
+    }
+    :present(kind) => {
+      "At least one of the finds was " <em>{kind.phrase}</em> "."
+    }
+  }
+}
+
+view Mention(bone: Bone) {
+  <span class="mention">
+    "{bone.role.name} " <b class="tag {bone.role.name}">{bone.letters.upper_ascii()}</b>
+  </span>
+}
+
+// This is only decoration, and says nothing about the answer.
+fn dateline(number: Int, index: Int) -> Text {
+  day = 1 + 3 * index + (number + index) % 3
+  "Day {day}, {places[(number + index) % places.size]}"
+}

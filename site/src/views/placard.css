@@ -1,0 +1,26 @@
+.plinth {
+  display: grid;
+  place-items: center;
+  margin-inline: 2%;
+  padding: max(1.1rem, 5.5cqi) 0.25rem 0.45rem;
+  background: linear-gradient(#2a190e, #4a2d19 22%, #3a2213);
+  border-radius: 0 0 3px 3px;
+  box-shadow: 0 0.5rem 0.9rem -0.2rem #0009;
+}
+
+.placard {
+  display: grid;
+  min-width: 52%;
+  padding: 0.15rem 0.6rem 0.2rem;
+  text-align: center;
+  line-height: 1.15;
+  color: #2a1d10;
+  background: linear-gradient(160deg, #f2d892, #d2a650);
+  border: 1px solid #f7e5b0;
+  border-radius: 3px;
+}
+
+strong { font-size: clamp(0.95rem, 5cqi, 1.35rem); letter-spacing: 0.14em }
+small { font-size: clamp(0.72rem, 3.4cqi, 0.9rem); font-style: italic; color: inherit }
+
+.is-unknown { color: #d9c6ae; background: #2a190e; border: 1px dashed #8b6f55 }

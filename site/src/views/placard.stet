@@ -1,0 +1,17 @@
+// The plinth under a skeleton, which says what the catalog makes of it.
+import ../rules/bones { Mount }
+
+pub view Placard(mount: Mount) {
+  <div class="plinth">
+    <div class="placard" class.is-unknown={not mount.is_word()}>
+      <strong>{mount.spelling().upper_ascii()}</strong>
+      <small>{description(mount)}</small>
+    </div>
+  </div>
+}
+
+pub fn description(mount: Mount) -> Text {
+  if not mount.is_word() { return "not in the catalog" }
+  if mount.traits().is_empty() { return "a word" }
+  mount.traits().map(kind => kind.label).join(" · ")
+}
