@@ -1,4 +1,4 @@
-import test_tabs { css, open_tab }
+import test_tabs { BrowserTab, css, open_tab }
 import ./helpers { advice, solve_first_collection, swap, verdicts, words }
 
 with test_tabs
@@ -69,4 +69,20 @@ test "a reload keeps the swaps" {
 test "an address that names no collection opens the first" {
   tab = open_tab(each("/?wing=attic&number=1", "/?wing=hall&number=0", "/?wing=hall&number=501"))
   expect words(tab) == ["CLUB", "CROCK", "DAWN"]
+}
+
+test "a bone's drawing goes with it, and the others stay as they were" {
+  tab = open_tab("/")
+  (head, other_head, tail) =
+    (drawing(tab, "head CL"), drawing(tab, "head D"), drawing(tab, "tail B"))
+  expect head != other_head
+  swap(tab, "head CL", "head D")
+  expect drawing(tab, "head CL") == head and drawing(tab, "head D") == other_head
+  expect drawing(tab, "tail B") == tail
+}
+
+// Where the bone's last path is put, and its outline.
+fn drawing(tab: BrowserTab, bone: Str) -> Text {
+  last = css("[aria-label='{bone}'] path:last-child")
+  "{tab.attribute(last, "transform") else ""} {tab.attribute(last, "d") else panic("no drawing")}"
 }

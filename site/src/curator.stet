@@ -2,6 +2,7 @@
 import router
 import storage
 import ./rules/bones { Swap }
+import ./rules/creature
 import ./rules/dig { Collection, Number, Wing }
 import ./rules/game { Game, Progress }
 import ./rules/journal { Journal }
@@ -15,6 +16,8 @@ pub live collection = collection_in_address() else @resumed
 live puzzle = @collection.dig()
 live progress = @store.value.progress_in(@collection)
 pub live game = Game(@puzzle, @progress)
+live cast = creature.cast(@puzzle.start, @collection.number * Wing.all.size + Int(@collection.wing))
+pub live creatures = @game.mounts.map(mount => creature.assemble(mount, @cast))
 
 fn collection_in_address() -> Collection? {
   wing = try Wing.from_name(try router.query("wing"))

@@ -25,11 +25,63 @@ h2 { margin: 0; font-size: 1.3rem; letter-spacing: 0.06em; font-variant: small-c
   width: min((100% - var(--gap) * (var(--columns) - 1)) / var(--columns), max(16rem, 70dvh - 9rem));
 }
 
-.skeleton-row { position: relative; display: grid; grid-template-columns: repeat(3, 1fr) }
+/* Each exhibit stands in an arched alcove, under its own lamp. */
+.skeleton-row::before {
+  content: "";
+  position: absolute;
+  inset: 0 3%;
+  background: radial-gradient(ellipse 62% 85% at 50% 30%, #47705a, #22463c 60%, #112a25);
+  border: 1px solid #8a6d3566;
+  border-radius: 50% 50% 0 0 / 42% 42% 0 0;
+  box-shadow: inset 0 0.4rem 1rem #0007;
+}
 
-.bone { position: relative; aspect-ratio: 120 / 200; padding: 0; cursor: pointer }
-.bone .tag { position: absolute; left: 50%; bottom: 0; translate: -50% 0; font-size: 1.3rem }
+.skeleton-row {
+  position: relative;
+  display: grid;
+  grid-template-columns: repeat(3, minmax(0, 1fr));
+  padding: 5% 4% 0;
+}
+
+.bone {
+  position: relative;
+  display: block;
+  padding: 0;
+  background: none;
+  border-radius: 0.75rem;
+  cursor: pointer;
+  user-select: none;
+  -webkit-tap-highlight-color: transparent;
+}
+
+.bone :global(svg) { transition: translate 0.15s, filter 0.15s }
+
+.bone .tag {
+  position: absolute;
+  left: 50%;
+  bottom: 0;
+  translate: -50% 78%;
+  font-size: clamp(1rem, 5.6cqi, 1.5rem);
+  box-shadow: 0 2px 4px #0008;
+}
+
+@media (hover: hover) {
+  .bone:enabled:hover { --bone: #fffaf0 }
+  .bone:enabled:hover :global(svg) { translate: 0 -2px }
+}
+
+.bone.head { --glow: #f5c55c }
+.bone.middle { --glow: #a5d8cb }
+.bone.tail { --glow: #f3ab9b }
+.bone.is-offered { --bone: var(--glow) }
+
+.bone[aria-pressed="true"]:enabled { --bone: #fff; z-index: 2 }
 .bone[aria-pressed="true"] .tag { outline: 3px solid white }
+
+.bone[aria-pressed="true"]:enabled :global(svg) {
+  translate: 0 -6%;
+  filter: drop-shadow(0 0 6px var(--glow));
+}
 
 @media (max-width: 52rem) {
   .exhibits { --columns: 2; --gap: 0.6rem }

@@ -2,6 +2,7 @@
 import ../curator
 import ../rules/bones { Bone, Role, Swap }
 import ../rules/game { Game }
+import ./drawing { Fossil }
 import ./placard { Placard }
 
 pub view Hall() {
@@ -32,7 +33,8 @@ pub view Hall() {
       <p class="advice" role="status">{advice(curator.game, @held)}</p>
     </header>
     <ol class="exhibits of-{curator.game.mounts.size}">
-      for plinth, mount in curator.game.mounts key plinth {
+      for plinth, creature in curator.creatures key plinth {
+        mount = creature.mount
         <li class="exhibit">
           <div class="skeleton-row">
             for role in Role.all {
@@ -45,6 +47,7 @@ pub view Hall() {
                 disabled={@is_solved}
                 on.click={choose(bone)}
               >
+                <Fossil creature={creature} role={role}/>
                 <span class="tag {role.name}">{bone.letters.upper_ascii()}</span>
               </button>
             }

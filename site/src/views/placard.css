@@ -1,9 +1,9 @@
 .plinth {
   display: grid;
   place-items: center;
-  margin-inline: 2%;
-  padding: max(1.1rem, 5.5cqi) 0.25rem 0.45rem;
-  background: linear-gradient(#2a190e, #4a2d19 22%, #3a2213);
+  margin-inline: 1%;
+  padding: clamp(1.35rem, 7.4cqi, 2rem) 0.25rem 0.45rem;
+  background: linear-gradient(#8a5a32 0.2rem, #2a190e 0.2rem, #4a2d19 30%, #3a2213);
   border-radius: 0 0 3px 3px;
   box-shadow: 0 0.5rem 0.9rem -0.2rem #0009;
 }
