@@ -1,4 +1,4 @@
-import test_tabs { BrowserTab, css, open_tab }
+import test_tabs { BrowserTab, css, open_tab, wait }
 import ./helpers { advice, solve_first_collection, swap, verdicts, words }
 
 with test_tabs
@@ -85,4 +85,25 @@ test "a bone's drawing goes with it, and the others stay as they were" {
 fn drawing(tab: BrowserTab, bone: Str) -> Text {
   last = css("[aria-label='{bone}'] path:last-child")
   "{tab.attribute(last, "transform") else ""} {tab.attribute(last, "d") else panic("no drawing")}"
+}
+
+test "the creatures get their bodies when the last bone is right, and no sooner" {
+  tab = open_tab("/")
+  swap(tab, "head CL", "head D")
+  swap(tab, "middle O", "middle A")
+  expect words(tab) == ["DUB", "CRACK", "CLOWN"] and tab.count(css(".beast")) == 0
+
+  swap(tab, "tail B", "tail CK")
+  wait(3s)
+  expect tab.count(css(".exhibit .beast")) == 3
+
+  // A duck is yellow, a crab is red and a clown is pink. A clown's costume is just a hat and its
+  // band.
+  for place, hue in ["yellow", "red", "pink"] {
+    expect tab.count(css(".exhibit:nth-child({place + 1}) .beast.skin-{hue}")) == 1
+  }
+
+  expect tab.count(css(".exhibit:nth-child(3) .costume path")) == 2
+  expect tab.texts(css(".placard small")).map(name => name.cut(' ').1 else "")
+    == ["edulis", "edulis", "sapiens"]
 }

@@ -89,6 +89,6 @@ pub fn head_of(skull: Skull) -> Head {
 }
 
 // A row of teeth that hang from a line.
-fn fangs(x: F64, y: F64, count: Size, length: F64) -> Text {
+pub fn fangs(x: F64, y: F64, count: Size, length: F64) -> Text {
   "M{x} {y}" + "l3.5 {length} 4 {-length}".repeat(count) + "Z"
 }

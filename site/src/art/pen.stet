@@ -58,10 +58,12 @@ pub type Ink =
   | outline
   | skin
   | far_skin
+  | dark_skin
   | belly
   | spot
   | trim
   | crease
+  | glint
   | white
   | black
   | red

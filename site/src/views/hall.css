@@ -32,7 +32,7 @@ h2 { margin: 0; font-size: 1.3rem; letter-spacing: 0.06em; font-variant: small-c
   inset: 0 3%;
   background: radial-gradient(ellipse 62% 85% at 50% 30%, #47705a, #22463c 60%, #112a25);
   border: 1px solid #8a6d3566;
-  border-radius: 50% 50% 0 0 / 42% 42% 0 0;
+  border-radius: 50% 50% 0 0 / 24% 24% 0 0;
   box-shadow: inset 0 0.4rem 1rem #0007;
 }
 
@@ -40,7 +40,7 @@ h2 { margin: 0; font-size: 1.3rem; letter-spacing: 0.06em; font-variant: small-c
   position: relative;
   display: grid;
   grid-template-columns: repeat(3, minmax(0, 1fr));
-  padding: 5% 4% 0;
+  padding: 6% 4% 0;
 }
 
 .bone {
@@ -81,6 +81,36 @@ h2 { margin: 0; font-size: 1.3rem; letter-spacing: 0.06em; font-variant: small-c
 .bone[aria-pressed="true"]:enabled :global(svg) {
   translate: 0 -6%;
   filter: drop-shadow(0 0 6px var(--glow));
+}
+
+/* The bodies sweep over the bones from nose to tail, one exhibit after another. */
+.is-solved { --delay: calc(0.45s + var(--place) * 0.22s) }
+.is-solved .bone { cursor: default; opacity: 1 }
+.is-solved .bone :global(svg) { animation: fade 0.4s calc(var(--delay) + 0.6s) forwards }
+.is-solved .bone .tag { z-index: 1 }
+.is-solved .skeleton-row::before { animation: brighten 1s var(--delay) forwards }
+
+.revived {
+  position: absolute;
+  inset: auto 4% 0;
+  transform-origin: bottom;
+  animation:
+    flesh-out 0.9s var(--delay) backwards,
+    breathe 3.2s calc(var(--delay) + 1s) ease-in-out infinite;
+}
+
+@keyframes fade { to { opacity: 0 } }
+@keyframes brighten { to { filter: brightness(1.45) saturate(1.1) } }
+@keyframes breathe { 50% { scale: 1.005 1.025 } }
+
+@keyframes flesh-out {
+  from { clip-path: inset(-30% 105% -10% -5%) }
+  to { clip-path: inset(-30% -5% -10% -5%) }
+}
+
+@media (prefers-reduced-motion: reduce) {
+  .revived { animation: none }
+  .is-solved .bone :global(svg) { animation: none; opacity: 0 }
 }
 
 @media (max-width: 52rem) {

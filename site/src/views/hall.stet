@@ -2,7 +2,7 @@
 import ../curator
 import ../rules/bones { Bone, Role, Swap }
 import ../rules/game { Game }
-import ./drawing { Fossil }
+import ./drawing { Beast, Fossil }
 import ./placard { Placard }
 
 pub view Hall() {
@@ -34,11 +34,10 @@ pub view Hall() {
     </header>
     <ol class="exhibits of-{curator.game.mounts.size}">
       for plinth, creature in curator.creatures key plinth {
-        mount = creature.mount
-        <li class="exhibit">
+        <li class="exhibit" class.is-solved={@is_solved} style.--place={plinth}>
           <div class="skeleton-row">
             for role in Role.all {
-              bone = mount.bone(role)
+              bone = creature.mount.bone(role)
               <button
                 class="plain bone {role.name}"
                 aria-label="{role.name} {bone.letters.upper_ascii()}"
@@ -51,8 +50,9 @@ pub view Hall() {
                 <span class="tag {role.name}">{bone.letters.upper_ascii()}</span>
               </button>
             }
+            if @is_solved { <div class="revived"><Beast creature={creature}/></div> }
           </div>
-          <Placard mount={mount}/>
+          <Placard creature={creature} is_restored={@is_solved}/>
         </li>
       }
     </ol>

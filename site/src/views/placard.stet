@@ -1,11 +1,17 @@
 // The plinth under a skeleton, which says what the catalog makes of it.
 import ../rules/bones { Mount }
+import ../rules/creature { Creature }
+import ../rules/names
 
-pub view Placard(mount: Mount) {
+pub view Placard(creature: Creature, is_restored: Bool) {
+  mount = creature.mount
+
   <div class="plinth">
     <div class="placard" class.is-unknown={not mount.is_word()}>
       <strong>{mount.spelling().upper_ascii()}</strong>
-      <small>{description(mount)}</small>
+      <small>
+        if is_restored { {names.latin_name(creature)} } else { {description(mount)} }
+      </small>
     </div>
   </div>
 }
