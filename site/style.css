@@ -38,6 +38,8 @@ body { background: var(--night) }
   padding: 1.25rem 1.5rem;
 }
 
+.desk { display: flex; flex-direction: column; gap: 1.1rem; min-width: 0 }
+
 .masthead {
   display: flex;
   flex-wrap: wrap;

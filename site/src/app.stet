@@ -3,6 +3,7 @@ import site
 import ./curator
 import ./views/hall { Hall }
 import ./views/notebook { Notebook }
+import ./views/tools { Tools }
 
 const config = site.Config { base: "./" }
 
@@ -13,7 +14,10 @@ view Page() {
     </header>
     <main key={curator.collection}>
       <Hall/>
-      <Notebook/>
+      <aside class="desk">
+        <Notebook/>
+        <Tools/>
+      </aside>
     </main>
   </div>
 }

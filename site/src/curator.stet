@@ -16,6 +16,7 @@ pub live collection = collection_in_address() else @resumed
 live puzzle = @collection.dig()
 live progress = @store.value.progress_in(@collection)
 pub live game = Game(@puzzle, @progress)
+pub live can_undo = @game.swap_count > 0 and not @game.is_solved()
 live cast = creature.cast(@puzzle.start, @collection.number * Wing.all.size + Int(@collection.wing))
 pub live creatures = @game.mounts.map(mount => creature.assemble(mount, @cast))
 
@@ -29,6 +30,21 @@ pub fn swap(made: Swap) {
   var after = copy @progress
   after.swaps.push(made)
   save(after)
+}
+
+pub fn undo() {
+  if not @can_undo { return }
+  var after = copy @progress
+  _ = after.swaps.pop()
+  save(after)
+}
+
+// The hints are kept, since they can't be unseen.
+pub fn start_over() { save(Progress { hints: @progress.hints }) }
+
+pub fn ask_for_hint() {
+  position = @game.next_hint() else return
+  save(Progress { ..@progress, hints: @progress.hints + [position] })
 }
 
 fn save(after: Progress) {

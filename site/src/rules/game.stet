@@ -5,21 +5,25 @@ import ./bones { Mount, Swap, is_regrouping, is_same_grouping, swapped }
 import ./notes { Note, fits }
 import ./puzzle { Puzzle }
 
-// What the player has done in one collection.
-pub data Progress { swaps: List<Swap> = [] }
+// What the player has done in one collection. A hint is a position in the puzzle's `joints`.
+pub data Progress { swaps: List<Swap> = [], hints: List<Size> = [] }
 Progress is Json
 
 pub type Game {
   pub readonly puzzle: Puzzle,
   pub readonly mounts: List<Mount>,
   pub readonly swap_count: Int,
+  pub readonly hints: List<Note>,
 }
   // Every chunk is used exactly once, and keeps its role.
   claim is_regrouping(@mounts, @puzzle.originals)
+  claim every hint in @hints { hint.is_true_of(@puzzle.originals) }
 
 // Replays the swaps, apart from any that are impossible or come after the puzzle was solved.
 pub fn Game.new(take puzzle: Puzzle, progress: Progress) -> Game {
-  var game = Game { mounts: puzzle.start, puzzle, swap_count: 0 }
+  offered = joints(puzzle.originals)
+  hints = progress.hints.filter_map(position => offered.get(position))
+  var game = Game { mounts: puzzle.start, puzzle, swap_count: 0, hints }
   for swap in progress.swaps { game.make(swap) }
   game
 }
@@ -35,6 +39,28 @@ pub fn Game.is_solved(self) -> Bool {
   claim result == is_same_grouping(@mounts, @puzzle.originals)
 
   fits(@mounts, @puzzle.notes)
+}
+
+// The first joint that's wrong on the plinths, and that no note or hint has already given.
+pub fn Game.next_hint(self) -> Size? {
+  joints(@puzzle.originals).find_where(joint => {
+    not (joint.is_true_of(@mounts) or @hints.has(joint) or @puzzle.notes.has(joint))
+  })
+}
+
+// Notes that join each head to its middle, and each middle to its tail.
+fn joints(originals: [Mount]) -> List<Note> {
+  claim every joint in result { joint.is_true_of(originals) }
+
+  var found = List<Note>()
+  for mount in originals {
+    invariant every joint in found { joint.is_true_of(originals) }
+
+    found.push(:together(mount.bone(:head), mount.bone(:middle)))
+    found.push(:together(mount.bone(:middle), mount.bone(:tail)))
+  }
+
+  found
 }
 
 // The plinth that this bone is on.

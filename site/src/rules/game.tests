@@ -1,4 +1,5 @@
 import random
+import ./dig
 import ./helpers { head, tail }
 
 // Starts as BOAT and GEAR, in one order or the other.
@@ -41,3 +42,44 @@ test "a bone is found on its plinth" {
 }
 
 fn Game.words_in_order(self) -> List<Text> { @mounts.map(mount => mount.spelling()) }
+
+test "following the hints, one at a time, solves any collection" {
+  found = dig.Collection { wing: each(dig.Wing.cabinet, :rotunda, :vaults), number: 7 }.dig()
+  var progress = Progress {}
+  while Game(found, progress).next_hint() is some(position) { progress.hints.push(position) }
+  hints = Game(found, progress).hints
+  expect hints.size > 0 and hints.all(hint => not hint.is_true_of(found.start))
+  expect Set.of(progress.hints).size == hints.size
+
+  // Mending one joint may break another, which then gets a hint of its own.
+  for _ in 0..100 {
+    game = Game(found, progress)
+    if game.next_hint() is some(position) {
+      progress.hints.push(position)
+    } else if mending_swap(game) is some(swap) {
+      progress.swaps.push(swap)
+    }
+  }
+
+  expect Game(found, progress).is_solved()
+}
+
+// Brings the second bone of a broken joint to the first.
+fn mending_swap(game: Game) -> Swap? {
+  for note in game.hints + game.puzzle.notes {
+    :together(first, second) = note else continue
+    if note.is_true_of(game.mounts) { continue }
+    return Swap {
+      role: second.role,
+      from: try game.plinth_of(second),
+      to: try game.plinth_of(first),
+    }
+  }
+
+  none
+}
+
+test "a saved hint that doesn't exist is skipped" {
+  expect Game(goat_and_bear([]).puzzle, Progress { hints: [4, 0] }).hints
+    == [:together(head("g"), helpers.middle("oa"))]
+}

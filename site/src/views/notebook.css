@@ -1,6 +1,5 @@
 .notebook {
   position: relative;
-  align-self: start;
   padding: 1.1rem 1.1rem 1rem 1.9rem;
   color: var(--ink);
   background:
@@ -46,3 +45,28 @@ h2 { margin: 0 0 0.3rem; font-size: 1.5rem; font-style: italic }
 
 .verdict :global(svg) { stroke-width: 3.5 }
 .agrees .verdict { color: var(--paper); background: #2c6b3c; border-color: #2c6b3c; rotate: 4deg }
+
+.note.telegram {
+  margin: 0.3rem -0.4rem;
+  padding-inline: 0.4rem;
+  background: #fbf3b9;
+  border: 0;
+  box-shadow: 0 1px 3px #0005;
+  rotate: -0.6deg;
+  animation: arrive 0.35s ease-out;
+}
+
+.telegram small { font-style: normal; letter-spacing: 0.08em; text-transform: uppercase }
+
+@keyframes arrive { from { opacity: 0; translate: 2rem 0 } }
+
+@media (prefers-reduced-motion: reduce) { .note.telegram { animation: none } }
+
+/* On a phone, the notes have to share the screen with the skeletons. */
+@media (max-width: 52rem) {
+  .notebook { padding: 0.5rem 0.7rem 0.4rem 1.4rem }
+  h2 { font-size: 1.1rem }
+  .note { padding-block: 0.3rem }
+  .note:not(.telegram) small { display: none }
+  .note p { align-self: center; font-size: 0.92rem }
+}

@@ -15,20 +15,23 @@ const places: List<Text> = [
 ]
 
 pub view Notebook() {
-  <aside class="notebook light" aria-label="Field notes">
+  <section class="notebook light" aria-label="Field notes">
     <h2>"Field notes"</h2>
-    <ol class="notes">
+    <ol class="notes" aria-live="polite" aria-relevant="additions">
       for i, note in curator.game.puzzle.notes key i {
         <Entry note={note} dateline={dateline(curator.collection.number, i)}/>
       }
+      for i, hint in curator.game.hints key i {
+        <Entry note={hint} dateline="Telegram from the dig" is_hint/>
+      }
     </ol>
-  </aside>
+  </section>
 }
 
-view Entry(note: Note, dateline: Str) {
+view Entry(note: Note, dateline: Str, is_hint: Bool = false) {
   live agrees = note.is_true_of(curator.game.mounts)
 
-  <li class="note" class.agrees={@agrees}>
+  <li class="note" class.agrees={@agrees} class.telegram={is_hint}>
     <small>{dateline}</small>
     <p><Wording note={note}/></p>
     <span class="verdict" role="img" aria-label={if @agrees { "Agrees" } else { "Disagrees" }}>

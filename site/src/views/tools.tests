@@ -1,0 +1,38 @@
+import test_tabs { css, open_tab }
+import ../helpers { swap, verdicts, words }
+
+with test_tabs
+
+test "Undo takes back one swap at a time, even after a reload" {
+  tab = open_tab("/")
+  expect tab.is_disabled("Undo") and tab.is_disabled("Start over")
+  swap(tab, "middle O", "middle A")
+  swap(tab, "head CL", "head D")
+  tab.reload()
+  tab.click("Undo")
+  expect words(tab) == ["CLUB", "CRACK", "DOWN"]
+  tab.click("Undo")
+  expect words(tab) == ["CLUB", "CROCK", "DAWN"] and tab.is_disabled("Undo")
+}
+
+test "a hint is a true note that the skeletons disagree with, and Start over keeps it" {
+  tab = open_tab("/")
+  tab.click("Hint")
+  expect tab.texts(css(".telegram p")) == ["The head D and the middle U were found together."]
+  expect verdicts(tab).last() == "Disagrees"
+  swap(tab, "head CL", "head D")
+  expect verdicts(tab).last() == "Agrees"
+
+  swap(tab, "tail WN", "tail CK")
+  tab.click("Start over")
+  expect words(tab) == ["CLUB", "CROCK", "DAWN"] and tab.count(css(".telegram")) == 1
+}
+
+test "the hints run out without repeating themselves or the notes" {
+  tab = open_tab("/")
+  while tab.is_enabled("Hint") { tab.click("Hint") }
+
+  // All six joints start out wrong, and the first field note already joins CR to A.
+  expect tab.count(css(".telegram")) == 5
+  expect Set.of(tab.texts(css(".note p"))).size == 8
+}
