@@ -3,6 +3,7 @@ import site
 import ./curator
 import ./views/hall { Hall }
 import ./views/notebook { Notebook }
+import ./views/report { Report }
 import ./views/tools { Tools }
 
 const config = site.Config { base: "./" }
@@ -15,8 +16,9 @@ view Page() {
     <main key={curator.collection}>
       <Hall/>
       <aside class="desk">
+        if curator.game.is_solved() { <Report/> }
         <Notebook/>
-        <Tools/>
+        if not curator.game.is_solved() { <Tools/> }
       </aside>
     </main>
   </div>

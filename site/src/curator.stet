@@ -42,6 +42,8 @@ pub fn undo() {
 // The hints are kept, since they can't be unseen.
 pub fn start_over() { save(Progress { hints: @progress.hints }) }
 
+pub fn play_again() { save(Progress {}) }
+
 pub fn ask_for_hint() {
   position = @game.next_hint() else return
   save(Progress { ..@progress, hints: @progress.hints + [position] })

@@ -1,0 +1,35 @@
+// What's said once a collection has been restored.
+import icons { Icon }
+import ../curator
+import ../rules/par
+
+pub view Report() {
+  live game = curator.game
+  live fewest = par.fewest_swaps(@game.puzzle.start, @game.puzzle.originals)
+
+  <section class="report" aria-label="Result">
+    <h2 tabindex="-1" autofocus>
+      if @game.swap_count == @fewest and @game.hints.is_empty() {
+        <Icon name={icons.award}/>
+        "A flawless restoration!"
+      } else {
+        "Restored!"
+      }
+    </h2>
+    <p>{summary(@game.swap_count, @game.hints.size, @fewest)}</p>
+    <div class="row">
+      <button on.click={curator.play_again()}>"Play again"</button>
+    </div>
+  </section>
+}
+
+fn summary(swaps: Int, hints: Int, fewest: Int) -> Text {
+  help = if hints == 0 { "no hints" } else { hints.with_noun("hint", "hints") }
+  verdict = if swaps == fewest {
+    "It can't be done in fewer."
+  } else {
+    "It can be done in {fewest}."
+  }
+
+  "With {help}, it took you {swaps.with_noun("swap", "swaps")}. {verdict}"
+}
