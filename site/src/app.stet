@@ -2,6 +2,7 @@
 import site
 import ./curator
 import ./views/hall { Hall }
+import ./views/navigation { Wings }
 import ./views/notebook { Notebook }
 import ./views/report { Report }
 import ./views/tools { Tools }
@@ -9,9 +10,11 @@ import ./views/tools { Tools }
 const config = site.Config { base: "./" }
 
 view Page() {
+  <title>"The Wrong Head: {curator.collection.wing.title}, No. {curator.collection.number}"</title>
   <div class="museum dark">
     <header class="masthead">
       <h1>"The Wrong Head"</h1>
+      <Wings/>
     </header>
     <main key={curator.collection}>
       <Hall/>

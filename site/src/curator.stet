@@ -8,13 +8,14 @@ import ./rules/game { Game, Progress }
 import ./rules/journal { Journal }
 
 live store = storage.slot("the-wrong-head", Journal())
+pub live journal = @store.value
 
 // This is only read as the page opens, so that play in another tab doesn't change this one's room.
-var resumed = @store.value.latest()
+var resumed = @journal.latest()
 
 pub live collection = collection_in_address() else @resumed
 live puzzle = @collection.dig()
-live progress = @store.value.progress_in(@collection)
+live progress = @journal.progress_in(@collection)
 pub live game = Game(@puzzle, @progress)
 pub live can_undo = @game.swap_count > 0 and not @game.is_solved()
 live cast = creature.cast(@puzzle.start, @collection.number * Wing.all.size + Int(@collection.wing))
@@ -23,6 +24,17 @@ pub live creatures = @game.mounts.map(mount => creature.assemble(mount, @cast))
 fn collection_in_address() -> Collection? {
   wing = try Wing.from_name(try router.query("wing"))
   Collection { wing, number: try Number.of(try router.query("number")?.to_int()) }
+}
+
+pub fn link_to(collection: Collection) -> Href {
+  "?wing={collection.wing.name}&number={collection.number}"
+}
+
+// The address always names the collection, so that it can be sent to a friend.
+task complete_address {
+  run while collection_in_address() is none
+
+  router.replace(link_to(@resumed))
 }
 
 pub fn swap(made: Swap) {
@@ -51,5 +63,9 @@ pub fn ask_for_hint() {
 
 fn save(after: Progress) {
   open = @collection
-  @store.change(it => it.write(open, after))
+  is_solved = Game(@puzzle, after).is_solved()
+  @store.change(it => {
+    it.write(open, after)
+    if is_solved { it.mark_restored(open) }
+  })
 }

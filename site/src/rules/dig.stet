@@ -28,6 +28,11 @@ pub type Number = Int where 1 <= it <= collections_per_wing
 pub data Collection { wing: Wing, number: Number }
 Collection is Json
 
+// The collection that's `step` further on in the wing, if there is one.
+pub fn Collection.neighbor(self, step: Int) -> Collection? {
+  Collection { ..self, number: try Number.of(@number + step) }
+}
+
 // Any seed would do, and this one makes a friendly first collection.
 const seed = 2048
 

@@ -1,6 +1,5 @@
 .hall { display: flex; flex-direction: column; gap: 0.5rem; min-width: 0 }
 .hall > header { text-align: center }
-h2 { margin: 0; font-size: 1.3rem; letter-spacing: 0.06em; font-variant: small-caps }
 .advice { min-height: 1.5em; margin: 0.15rem 0 0; color: var(--faded); font-style: italic }
 
 .exhibits {

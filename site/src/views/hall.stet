@@ -3,6 +3,7 @@ import ../curator
 import ../rules/bones { Bone, Role, Swap }
 import ../rules/game { Game }
 import ./drawing { Beast, Fossil }
+import ./navigation { RoomSign }
 import ./placard { Placard }
 
 pub view Hall() {
@@ -29,7 +30,7 @@ pub view Hall() {
 
   <section class="hall" aria-label="Exhibits" on.keydown.escape={@held = none}>
     <header>
-      <h2>"{curator.collection.wing.title}, No. {curator.collection.number}"</h2>
+      <RoomSign/>
       <p class="advice" role="status">{advice(curator.game, @held)}</p>
     </header>
     <ol class="exhibits of-{curator.game.mounts.size}">

@@ -20,3 +20,5 @@ h2 {
 
 p { margin: 0 }
 .row > * { flex: 1 }
+.primary { min-height: 2.8rem; font-size: 1.1rem; color: #2a1d10; background: var(--brass) }
+.primary:hover { background: #f2d892 }

@@ -1,11 +1,13 @@
 // What's said once a collection has been restored.
 import icons { Icon }
 import ../curator
+import ../rules/dig { Wing }
 import ../rules/par
 
 pub view Report() {
   live game = curator.game
   live fewest = par.fewest_swaps(@game.puzzle.start, @game.puzzle.originals)
+  here = curator.collection
 
   <section class="report" aria-label="Result">
     <h2 tabindex="-1" autofocus>
@@ -17,7 +19,16 @@ pub view Report() {
       }
     </h2>
     <p>{summary(@game.swap_count, @game.hints.size, @fewest)}</p>
+    if curator.journal.next_in(here.wing, after: here.number) is some(next) {
+      <a class="button primary" href={curator.link_to(next)}>
+        "Next collection"
+        <Icon name={icons.arrow_right}/>
+      </a>
+    }
     <div class="row">
+      if Wing.all.get(Int(here.wing) + 1) is some(wing) and curator.journal.next_in(wing) is some(next) {
+        <a class="button" href={curator.link_to(next)}>"Try {wing.title}"</a>
+      }
       <button on.click={curator.play_again()}>"Play again"</button>
     </div>
   </section>

@@ -1,0 +1,26 @@
+import ./bones { Swap }
+
+fn gallery(number: Number) -> Collection { Collection { wing: :gallery, number } }
+
+test "each collection has its own progress, and the last one written is the latest" {
+  var journal = Journal()
+  swapped = Progress { swaps: [Swap { role: :tail, from: 0, to: 1 }] }
+  journal.write(gallery(2), Progress { hints: [1] })
+  journal.write(gallery(1), Progress { hints: [2] })
+  journal.write(gallery(2), swapped)
+  expect journal.progress_in(gallery(2)) == swapped and journal.latest() == gallery(2)
+  expect journal.progress_in(gallery(1)).hints == [2]
+  expect journal.progress_in(Collection { wing: :hall, number: 2 }) == Progress {}
+}
+
+test "the next collection skips those that are restored, and wraps around" {
+  var journal = Journal()
+  for number in [1, 3, 3, 500] { journal.mark_restored(gallery(Number(number))) }
+  expect journal.restored_in(:gallery) == 3 and journal.restored_in(:hall) == 0
+  expect journal.next_in(:gallery) == gallery(2)
+  expect journal.next_in(:gallery, after: 2) == gallery(4)
+  expect journal.next_in(:gallery, after: 499) == gallery(2)
+
+  for number in 1..=dig.collections_per_wing { journal.mark_restored(gallery(number)) }
+  expect journal.next_in(:gallery) is none
+}

@@ -1,0 +1,75 @@
+import test_tabs { css, open_tab }
+import ../helpers { advice, solve_first_collection, swap, words }
+
+with test_tabs
+
+test "a win leads on to the next collection, and is counted once in its wing" {
+  tab = open_tab("/")
+  expect tab.address() == "/?wing=cabinet&number=1" and not tab.is_visible(css(".seal"))
+  solve_first_collection(tab)
+  tab.click("Play again")
+  expect tab.is_visible(css(".seal"))
+  solve_first_collection(tab)
+  expect tab.texts(css("nav b")) == ["1 restored"]
+
+  tab.click("Next collection")
+  expect words(tab) == ["STAR", "BEAN", "PUG"]
+  expect tab.title() == "The Wrong Head: The Cabinet, No. 2"
+  tab.back()
+  expect words(tab) == ["DUCK", "CRAB", "CLOWN"]
+  tab.click("Try The Gallery")
+  expect words(tab) == ["HOG", "MALL", "PIP", "GUM"]
+}
+
+test "each wing has as many skeletons as its link says" {
+  tab = open_tab("/")
+  expect tab.texts(css("nav small")) == ["3 words", "4 words", "5 words", "6 words", "4 long"]
+  for place, size in [3, 4, 5, 6, 4] {
+    tab.click(css("nav a:nth-child({place + 1})"))
+    expect words(tab).size == size
+    expect tab.attribute(css("nav a:nth-child({place + 1})"), "aria-current") == "true"
+  }
+}
+
+test "leaving a room keeps its swaps, and puts down the bone in hand" {
+  tab = open_tab("/")
+  expect not tab.is_visible("Previous room")
+  swap(tab, "middle O", "middle A")
+  tab.click("middle U")
+  tab.click("Next room")
+  expect advice(tab).starts_with("They look respectable")
+  tab.click("Previous room")
+  expect words(tab) == ["CLUB", "CRACK", "DOWN"]
+}
+
+test "a wing's last room has no next" {
+  tab = open_tab("/?wing=vaults&number=499")
+  tab.click("Next room")
+  expect tab.texts(css(".sign h2")) == ["The Vaults, No. 500"] and not tab.is_visible("Next room")
+}
+
+test "a later visit resumes the collection that was played last" {
+  swap(open_tab("/?wing=gallery&number=1"), "head H", "head M")
+  expect words(open_tab("/")) == ["MOG", "HALL", "PIP", "GUM"]
+}
+
+test "two tabs take turns at one collection, and a third stays in its own room" {
+  (first, second) = (open_tab("/"), open_tab("/"))
+  elsewhere = open_tab("/?wing=gallery&number=1")
+  second.click("tail B")
+  swap(first, "head CL", "head D")
+  swap(elsewhere, "head H", "head M")
+  swap(first, "middle O", "middle A")
+  second.click("tail CK")
+  expect words(first) == ["DUCK", "CRAB", "CLOWN"] and words(second) == words(first)
+  expect words(elsewhere) == ["MOG", "HALL", "PIP", "GUM"]
+}
+
+test "the game goes on if its saved text is damaged, or storage is full" {
+  tab = open_tab("/")
+  tab.store(:local, "the-wrong-head", "\{\"entries\": 7")
+  tab.reload()
+  tab.set_storage_full(true)
+  solve_first_collection(tab)
+  expect words(tab) == ["DUCK", "CRAB", "CLOWN"]
+}
