@@ -24,6 +24,7 @@ body { background: var(--night) }
   display: grid;
   grid-template: auto 1fr / minmax(0, 1fr);
   min-height: 100dvh;
+  overflow: clip;
   color: var(--ivory);
   background: var(--wall);
 }

@@ -1,6 +1,7 @@
 // The Wrong Head: a word puzzle in a museum whose skeletons have been put together wrongly.
 import site
 import ./curator
+import ./hand
 import ./views/hall { Hall }
 import ./views/navigation { Wings }
 import ./views/notebook { Notebook }
@@ -11,7 +12,7 @@ const config = site.Config { base: "./" }
 
 view Page() {
   <title>"The Wrong Head: {curator.collection.wing.title}, No. {curator.collection.number}"</title>
-  <div class="museum dark">
+  <div class="museum dark" on.keydown.escape={hand.put_down()}>
     <header class="masthead">
       <h1>"The Wrong Head"</h1>
       <Wings/>

@@ -1,60 +1,23 @@
-// The room with the skeletons, where bones are picked up and swapped.
+// The room with the skeletons, and a line of advice above them.
 import ../curator
-import ../rules/bones { Bone, Role, Swap }
+import ../hand
+import ../rules/bones { Bone }
 import ../rules/game { Game }
-import ./drawing { Beast, Fossil }
+import ./exhibit { Exhibit }
 import ./navigation { RoomSign }
-import ./placard { Placard }
 
 pub view Hall() {
-  var held: Bone? = none
-  live is_solved = curator.game.is_solved()
-
-  // A bone of the same role trades places with the one in hand, and any other is picked up instead.
-  fn choose(bone: Bone) {
-    if @held == bone {
-      @held = none
-    } else if @held is some(first) and first.role == bone.role {
-      trade(first, bone)
-    } else {
-      @held = bone
-    }
-  }
-
-  fn trade(first: Bone, second: Bone) {
-    from = curator.game.plinth_of(first) else return
-    to = curator.game.plinth_of(second) else return
-    curator.swap(Swap { role: first.role, from, to })
-    @held = none
-  }
-
-  <section class="hall" aria-label="Exhibits" on.keydown.escape={@held = none}>
+  <section class="hall" aria-label="Exhibits">
     <header>
       <RoomSign/>
-      <p class="advice" role="status">{advice(curator.game, @held)}</p>
+      <p class="advice" role="status">{advice(curator.game, hand.held)}</p>
     </header>
-    <ol class="exhibits of-{curator.game.mounts.size}">
+    <ol
+      class="exhibits of-{curator.creatures.size}"
+      on.touchmove={if hand.is_dragging { event.prevent_default() }}
+    >
       for plinth, creature in curator.creatures key plinth {
-        <li class="exhibit" class.is-solved={@is_solved} style.--place={plinth}>
-          <div class="skeleton-row">
-            for role in Role.all {
-              bone = creature.mount.bone(role)
-              <button
-                class="plain bone {role.name}"
-                aria-label="{role.name} {bone.letters.upper_ascii()}"
-                aria-pressed={@held == bone}
-                class.is-offered={@held?.role == role and @held != bone}
-                disabled={@is_solved}
-                on.click={choose(bone)}
-              >
-                <Fossil creature={creature} role={role}/>
-                <span class="tag {role.name}">{bone.letters.upper_ascii()}</span>
-              </button>
-            }
-            if @is_solved { <div class="revived"><Beast creature={creature}/></div> }
-          </div>
-          <Placard creature={creature} is_restored={@is_solved}/>
-        </li>
+        <Exhibit creature={creature} plinth={plinth}/>
       }
     </ol>
   </section>
