@@ -36,3 +36,14 @@ test "the hints run out without repeating themselves or the notes" {
   expect tab.count(css(".telegram")) == 5
   expect Set.of(tab.texts(css(".note p"))).size == 8
 }
+
+test "the catalog lists each word that the bones can spell, under its head" {
+  tab = open_tab("/")
+  tab.click("Catalog")
+  expect tab.texts(css("dialog h3")) == ["CL", "CR", "D"]
+  expect tab.texts(css("dialog strong")).join(" ")
+    == "CLACK CLOCK CLOWN CLUB CLUCK CRAB CRACK CROCK CROWN DAB DAWN DOCK DOWN DUB DUCK"
+  expect tab.texts(css("dialog small")).last() == "edible, animal, flies, water"
+  tab.click("Close")
+  expect tab.count(css("dialog")) == 0
+}
