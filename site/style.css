@@ -41,18 +41,6 @@ body { background: var(--night) }
 
 .desk { display: flex; flex-direction: column; gap: 1.1rem; min-width: 0 }
 
-.masthead {
-  display: flex;
-  flex-wrap: wrap;
-  align-items: center;
-  gap: 0.5rem 1.5rem;
-  padding: 0.6rem 1.5rem;
-  background: var(--night);
-  border-bottom: 3px double #8a6d35;
-}
-
-.masthead h1 { margin: 0; font-size: 1.6rem; font-style: italic; color: var(--brass) }
-
 /* A bone's label has the same color on a skeleton, in a note and in the instructions. */
 .tag {
   display: inline-block;
@@ -72,6 +60,4 @@ body { background: var(--night) }
 
 @media (max-width: 52rem) {
   .museum > main { grid-template: auto 1fr / minmax(0, 1fr); gap: 1rem; padding: 0.75rem }
-  .masthead { padding-inline: 0.75rem }
-  .masthead h1 { font-size: 1.3rem }
 }

@@ -3,7 +3,7 @@ import site
 import ./curator
 import ./hand
 import ./views/hall { Hall }
-import ./views/navigation { Wings }
+import ./views/masthead { Masthead }
 import ./views/notebook { Notebook }
 import ./views/report { Report }
 import ./views/tools { Tools }
@@ -13,10 +13,7 @@ const config = site.Config { base: "./" }
 view Page() {
   <title>"The Wrong Head: {curator.collection.wing.title}, No. {curator.collection.number}"</title>
   <div class="museum dark" on.keydown.escape={hand.put_down()}>
-    <header class="masthead">
-      <h1>"The Wrong Head"</h1>
-      <Wings/>
-    </header>
+    <Masthead/>
     <main key={curator.collection}>
       <Hall/>
       <aside class="desk">

@@ -19,7 +19,11 @@ live progress = @journal.progress_in(@collection)
 pub live game = Game(@puzzle, @progress)
 pub live can_undo = @game.swap_count > 0 and not @game.is_solved()
 live cast = creature.cast(@puzzle.start, @collection.number * Wing.all.size + Int(@collection.wing))
-pub live creatures = @game.mounts.map(mount => creature.assemble(mount, @cast))
+pub live creatures = creatures_in(@game)
+
+fn creatures_in(played: Game) -> List<creature.Creature> {
+  played.mounts.map(mount => creature.assemble(mount, @cast))
+}
 
 fn collection_in_address() -> Collection? {
   wing = try Wing.from_name(try router.query("wing"))
@@ -63,9 +67,13 @@ pub fn ask_for_hint() {
 
 fn save(after: Progress) {
   open = @collection
-  is_solved = Game(@puzzle, after).is_solved()
+  played = Game(@puzzle, after)
+  on_show = creatures_in(played)
   @store.change(it => {
     it.write(open, after)
-    if is_solved { it.mark_restored(open) }
+    if played.is_solved() {
+      it.mark_restored(open)
+      it.adopt(on_show)
+    }
   })
 }

@@ -1,12 +1,17 @@
 // All that the browser remembers about the curator's work.
 import json { Json }
+import ./creature { Creature }
 import ./dig { Collection, Number, Wing }
 import ./game { Progress }
 
 data Entry { collection: Collection, progress: Progress = Progress {} }
 Entry is Json
 
-pub type Journal { entries: List<Entry> = [], restored: List<Collection> = [] }
+pub type Journal {
+  entries: List<Entry> = [],
+  restored: List<Collection> = [],
+  pub readonly creatures: List<Creature> = [],
+}
 pub Journal is Json
 
 pub fn Journal.new() -> Journal { Journal {} }
@@ -29,6 +34,13 @@ pub fn Journal.write(edit self, collection: Collection, take progress: Progress)
 // A collection stays restored, even if it's played again.
 pub fn Journal.mark_restored(edit self, collection: Collection) {
   if not @restored.has(collection) { @restored.push(collection) }
+}
+
+// The menagerie has room for one creature of each word, and keeps the first.
+pub fn Journal.adopt(edit self, newcomers: [Creature]) {
+  for newcomer in newcomers {
+    if not @creatures.any(resident => resident.mount == newcomer.mount) { @creatures.push(newcomer) }
+  }
 }
 
 pub fn Journal.is_restored(self, collection: Collection) -> Bool { @restored.has(collection) }

@@ -1,0 +1,25 @@
+// The bar along the top, and the dialogs that it opens.
+import icons { Icon }
+import ../curator
+import ./menagerie { Menagerie }
+import ./navigation { Wings }
+
+type Sheet = menagerie
+
+pub view Masthead() {
+  var open: Sheet? = none
+  live found = curator.journal.creatures.size
+
+  <header>
+    <h1>"The Wrong Head"</h1>
+    <Wings/>
+    <div class="buttons">
+      <button class="ghost" aria-label="Menagerie" on.click={@open = :menagerie}>
+        <Icon name={icons.paw_print}/>
+        <span class="label">"Menagerie"</span>
+        if @found > 0 { <b>"{@found}"</b> }
+      </button>
+    </div>
+  </header>
+  if @open == :menagerie { <Menagerie on.close={@open = none}/> }
+}
