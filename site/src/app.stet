@@ -1,7 +1,7 @@
 // The Wrong Head: a word puzzle in a museum whose skeletons have been put together wrongly.
 import site
 import ./curator
-import ./hand
+import ./keys
 import ./views/hall { Hall }
 import ./views/masthead { Masthead }
 import ./views/notebook { Notebook }
@@ -12,7 +12,7 @@ const config = site.Config { base: "./" }
 
 view Page() {
   <title>"The Wrong Head: {curator.collection.wing.title}, No. {curator.collection.number}"</title>
-  <div class="museum dark" on.keydown.escape={hand.put_down()}>
+  <div class="museum dark" on.keydown={keys.press(event)}>
     <Masthead/>
     <main key={curator.collection}>
       <Hall/>

@@ -30,7 +30,7 @@ fn advice(game: Game, held: Bone?) -> Text {
   }
 
   if game.swap_count == 0 {
-    return "They look respectable, but every one is wrong. Swap their bones to fit the notes."
+    return "They look respectable, but every one is wrong. Choose a bone to swap, until the words fit the notes."
   }
 
   unknown = game.mounts.count(mount => not mount.is_word())

@@ -1,0 +1,43 @@
+// How to play.
+import widgets/shortcuts
+import ../keys
+import ../rules/bones { Mount, Role }
+import ./folio { Folio }
+
+const goat = Mount { head: "g", middle: "oa", tail: "t" }
+const bear = Mount { head: "b", middle: "ea", tail: "r" }
+
+pub view Guide(on.close) {
+  <Folio title="How to play" on.close={on.close()}>
+    <p>
+      "You're the new curator, and you suspect that the exhibits were assembled from the wrong "
+      "bones. Each skeleton is a word in three chunks: a head, a middle and a tail."
+    </p>
+    <figure>
+      <div class="words">
+        <Word mount={Mount { ..goat, head: bear.head }}/>
+        <Word mount={Mount { ..bear, head: goat.head }}/>
+      </div>
+      <figcaption>"A note says that OA belonged to an animal. So swap the heads:"</figcaption>
+      <div class="words"><Word mount={goat}/><Word mount={bear}/></div>
+    </figure>
+    <ul>
+      <li>
+        "Choose two heads, two middles or two tails to swap them, or drag a bone to another skeleton."
+      </li>
+      <li>"Every field note is true of the original words. A tick means that the exhibits agree."</li>
+      <li>
+        "You win when every skeleton is a word in the catalog, and every note has its tick. Only one "
+        "set of words does that, and they may stand in any order."
+      </li>
+      <li>"If you're stuck, the catalog lists the words, and a hint names two bones that go together."</li>
+    </ul>
+    <shortcuts.Sheet commands={keys.commands} class="wide-only"/>
+  </Folio>
+}
+
+view Word(mount: Mount) {
+  <span class="word">
+    for role in Role.all { <b class="tag {role.name}">{mount.letters(role).upper_ascii()}</b> }
+  </span>
+}
