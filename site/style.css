@@ -26,12 +26,15 @@ body { background: var(--night) }
   min-height: 100dvh;
   overflow: clip;
   color: var(--ivory);
-  background: var(--wall);
+  background:
+    radial-gradient(ellipse at 38% 45%, transparent 45%, #06110f99),
+    repeating-linear-gradient(90deg, transparent 0 2.2rem, #ffffff06 2.2rem 4.4rem),
+    var(--wall);
 }
 
 .museum > main {
   display: grid;
-  grid-template-columns: minmax(0, 1fr) clamp(19rem, 26vw, 25rem);
+  grid-template-columns: minmax(0, 1fr) clamp(20.5rem, 26vw, 25rem);
   gap: 1.5rem;
   width: 100%;
   max-width: 110rem;
@@ -39,7 +42,15 @@ body { background: var(--night) }
   padding: 1.25rem 1.5rem;
 }
 
-.desk { display: flex; flex-direction: column; gap: 1.1rem; min-width: 0 }
+.desk { display: flex; flex-direction: column; gap: 0.8rem; min-width: 0 }
+
+.tools button, .report .row > * {
+  color: var(--ivory);
+  background: #0c1e1b99;
+  border: 1px solid #8a6d35;
+}
+
+.tools button:enabled:hover, .report .row > :hover { background: #2b5247 }
 
 /* A bone's label has the same color on a skeleton, in a note and in the instructions. */
 .tag {
@@ -59,5 +70,5 @@ body { background: var(--night) }
 .tag.tail { background: #f3ab9b; border-radius: 0.2em 0.7em 0.7em 0.2em }
 
 @media (max-width: 52rem) {
-  .museum > main { grid-template: auto 1fr / minmax(0, 1fr); gap: 1rem; padding: 0.75rem }
+  .museum > main { grid-template: auto 1fr / minmax(0, 1fr); gap: 0.75rem; padding: 0.4rem 0.6rem 1rem }
 }

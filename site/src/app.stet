@@ -17,9 +17,8 @@ view Page() {
     <main key={curator.collection}>
       <Hall/>
       <aside class="desk">
-        if curator.game.is_solved() { <Report/> }
+        if curator.game.is_solved() { <Report/> } else { <Tools/> }
         <Notebook/>
-        if not curator.game.is_solved() { <Tools/> }
       </aside>
     </main>
   </div>

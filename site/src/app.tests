@@ -107,3 +107,20 @@ test "the creatures get their bodies when the last bone is right, and no sooner"
   expect tab.texts(css(".placard small")).map(name => name.cut(' ').1 else "")
     == ["edulis", "edulis", "sapiens"]
 }
+
+test "every wing fits a small phone, with a label on each bone that clears its neighbors" {
+  tab = open_tab("/?wing={each("cabinet", "hall", "rotunda", "vaults")}&number=2")
+  width = each(340, 375)
+  tab.resize(width, 700)
+  for box in tab.bounding_boxes(css(".exhibit, .notebook, .tools button, nav a")) {
+    expect box.x >= 0.0 and box.x + box.width <= F64(width)
+  }
+
+  tags = tab.bounding_boxes(css(".bone .tag"))
+  for i in 1..tags.size { expect not tags[i].overlaps(tags[i - 1]) }
+}
+
+test "random play never breaks the page" {
+  set_time_limit(2m)
+  open_tab("/").run_random_steps(120)
+}

@@ -1,8 +1,10 @@
-/* Two rows of exhibits fit in the window, whether its width or its height runs out first. */
 .exhibit {
   container-type: inline-size;
   position: relative;
-  width: min((100% - var(--gap) * (var(--columns) - 1)) / var(--columns), max(16rem, 70dvh - 9rem));
+  display: flex;
+  flex-direction: column;
+  margin: 0;
+  width: calc((100% - var(--gap) * (var(--columns) - 1)) / var(--columns) - 0.1px);
 }
 
 /* Each exhibit stands in an arched alcove, under its own lamp. */
@@ -42,8 +44,12 @@
   left: 50%;
   bottom: 0;
   translate: -50% 78%;
-  font-size: clamp(1rem, 5.6cqi, 1.5rem);
+  font-size: clamp(0.9rem, 0.55rem + 4cqi, 1.5rem);
   box-shadow: 0 2px 4px #0008;
+}
+
+@container (max-width: 9rem) {
+  .bone .tag { padding-inline: 0.2em; font-size: 0.85rem; letter-spacing: -0.02em }
 }
 
 /* A piece that's on the move passes in front of the other exhibits. */

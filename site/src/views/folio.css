@@ -1,4 +1,5 @@
 .folio {
+  --border: #7c623855;
   width: min(38rem, 100vw - 1rem);
   max-width: none;
   color: var(--ink);

@@ -15,7 +15,7 @@ pub view Wings() {
       >
         <span>{wing.title.strip_prefix("The ") else wing.title}</span>
         <small>
-          if wing.has_long_words() { "{wing.skeletons} long" } else { "{wing.skeletons} words" }
+          if wing.has_long_words() { "long words" } else { "{wing.skeletons} words" }
         </small>
         if restored > 0 { <b>"{restored}" <span class="sr-only">" restored"</span></b> }
       </a>

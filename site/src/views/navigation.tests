@@ -23,7 +23,7 @@ test "a win leads on to the next collection, and is counted once in its wing" {
 
 test "each wing has as many skeletons as its link says" {
   tab = open_tab("/")
-  expect tab.texts(css("nav small")) == ["3 words", "4 words", "5 words", "6 words", "4 long"]
+  expect tab.texts(css("nav small")) == ["3 words", "4 words", "5 words", "6 words", "long words"]
   for place, size in [3, 4, 5, 6, 4] {
     tab.click(css("nav a:nth-child({place + 1})"))
     expect words(tab).size == size
@@ -60,7 +60,10 @@ test "two tabs take turns at one collection, and a third stays in its own room" 
   swap(first, "head CL", "head D")
   swap(elsewhere, "head H", "head M")
   swap(first, "middle O", "middle A")
-  second.click("tail CK")
+
+  // The skeletons have changed under the second tab, so it has put its bone down.
+  expect second.count(css("[aria-pressed=true]")) == 0
+  swap(second, "tail B", "tail CK")
   expect words(first) == ["DUCK", "CRAB", "CLOWN"] and words(second) == words(first)
   expect words(elsewhere) == ["MOG", "HALL", "PIP", "GUM"]
 }

@@ -24,7 +24,8 @@ h2 { margin: 0 0 0.3rem; font-size: 1.5rem; font-style: italic }
 }
 
 .note small { font-size: 0.75rem; font-style: italic; color: var(--pencil) }
-.note p { grid-column: 1; margin: 0; font-size: 1.02rem; line-height: 1.45 }
+.is-crowded .note:not(.telegram) small { display: none }
+.note p { grid-column: 1; align-self: center; margin: 0; font-size: 1.02rem; line-height: 1.45 }
 .note em { font-style: normal; font-weight: 700 }
 .mention { white-space: nowrap }
 .mention .tag { box-shadow: 0 0 0 1px #33261a55 }
@@ -68,5 +69,5 @@ h2 { margin: 0 0 0.3rem; font-size: 1.5rem; font-style: italic }
   h2 { font-size: 1.1rem }
   .note { padding-block: 0.3rem }
   .note:not(.telegram) small { display: none }
-  .note p { align-self: center; font-size: 0.92rem }
+  .note p { font-size: 0.92rem }
 }

@@ -1,8 +1,9 @@
 .plinth {
   display: grid;
-  place-items: center;
+  flex: 1;
+  place-items: start center;
   margin-inline: 1%;
-  padding: clamp(1.35rem, 7.4cqi, 2rem) 0.25rem 0.45rem;
+  padding: clamp(1.2rem, 0.7rem + 5cqi, 2rem) 0.25rem 0.45rem;
   background: linear-gradient(#8a5a32 0.2rem, #2a190e 0.2rem, #4a2d19 30%, #3a2213);
   border-radius: 0 0 3px 3px;
   box-shadow: 0 0.5rem 0.9rem -0.2rem #0009;
@@ -11,7 +12,7 @@
 .placard {
   display: grid;
   min-width: 52%;
-  padding: 0.15rem 0.6rem 0.2rem;
+  padding: 0.15rem 2cqi 0.2rem;
   text-align: center;
   line-height: 1.15;
   color: #2a1d10;
@@ -20,7 +21,7 @@
   border-radius: 3px;
 }
 
-strong { font-size: clamp(0.95rem, 5cqi, 1.35rem); letter-spacing: 0.14em }
+strong { font-size: clamp(0.88rem, 5.4cqi, 1.35rem); letter-spacing: 0.14em }
 small { font-size: clamp(0.72rem, 3.4cqi, 0.9rem); font-style: italic; color: inherit }
 
 .is-unknown { color: #d9c6ae; background: #2a190e; border: 1px dashed #8b6f55 }

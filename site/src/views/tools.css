@@ -1,11 +1,2 @@
-.tools { display: grid; grid-template-columns: 1fr 1fr; gap: 0.5rem }
-
-button {
-  min-height: 2.6rem;
-  font-size: 1rem;
-  color: var(--ivory);
-  background: #0c1e1b99;
-  border: 1px solid #8a6d35;
-}
-
-button:enabled:hover { background: #2b5247 }
+.tools { display: flex; flex-wrap: wrap; gap: 0.4rem }
+button { flex: 1 1 auto; gap: 0.3rem; min-height: 2.5rem; padding-inline: 0.3rem; font-size: 0.92rem }

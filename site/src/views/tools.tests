@@ -19,9 +19,9 @@ test "a hint is a true note that the skeletons disagree with, and Start over kee
   tab = open_tab("/")
   tab.click("Hint")
   expect tab.texts(css(".telegram p")) == ["The head D and the middle U were found together."]
-  expect verdicts(tab).last() == "Disagrees"
+  expect verdicts(tab).first() == "Disagrees"
   swap(tab, "head CL", "head D")
-  expect verdicts(tab).last() == "Agrees"
+  expect verdicts(tab).first() == "Agrees"
 
   swap(tab, "tail WN", "tail CK")
   tab.click("Start over")
