@@ -38,7 +38,9 @@ test "every collection in the museum can be dug up, and suits its wing" {
     expect found.originals.size == wing.skeletons
     expect 1 <= found.notes.size <= 14
     expect found.originals.all(mount => specimens.hue_of(mount) is not none)
-    expect not found.start.any(it => found.originals.any(other => other.spelling() == it.spelling()))
+    expect not found.start.any(
+      it => found.originals.any(other => other.spelling() == it.spelling())
+    )
     expect not manners.can_spell_something_rude(found.originals)
   }
 }

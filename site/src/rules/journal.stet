@@ -12,6 +12,7 @@ pub type Journal {
   restored: List<Collection> = [],
   pub readonly creatures: List<Creature> = [],
 }
+
 pub Journal is Json
 
 pub fn Journal.new() -> Journal { Journal {} }
@@ -39,7 +40,9 @@ pub fn Journal.mark_restored(edit self, collection: Collection) {
 // The menagerie has room for one creature of each word, and keeps the first.
 pub fn Journal.adopt(edit self, newcomers: [Creature]) {
   for newcomer in newcomers {
-    if not @creatures.any(resident => resident.mount == newcomer.mount) { @creatures.push(newcomer) }
+    if not @creatures.any(resident => resident.mount == newcomer.mount) {
+      @creatures.push(newcomer)
+    }
   }
 }
 

@@ -88,13 +88,11 @@
 .is-solved .bone .tag { z-index: 1 }
 .is-solved .skeleton-row::before { animation: brighten 1s var(--delay) forwards }
 
-.revived {
-  position: absolute;
-  inset: auto 4% 0;
+.revived { position: absolute; inset: auto 4% 0; animation: flesh-out 0.9s var(--delay) backwards }
+
+.revived :global(svg) {
   transform-origin: bottom;
-  animation:
-    flesh-out 0.9s var(--delay) backwards,
-    breathe 3.2s calc(var(--delay) + 1s) ease-in-out infinite;
+  animation: breathe 3.2s calc(var(--delay) + 1s) ease-in-out infinite;
 }
 
 @keyframes fade { to { opacity: 0 } }
@@ -107,6 +105,6 @@
 }
 
 @media (prefers-reduced-motion: reduce) {
-  .revived, .piece.is-gliding { animation: none }
+  .revived, .revived :global(svg), .piece.is-gliding { animation: none }
   .is-solved .bone :global(svg) { animation: none; opacity: 0 }
 }

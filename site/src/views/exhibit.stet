@@ -17,7 +17,9 @@ pub view Exhibit(creature: Creature, plinth: Int) {
     style.--place={plinth}
   >
     <div class="skeleton-row">
-      for role in Role.all { <BoneButton creature={creature} role={role} plinth={plinth}/> }
+      for role in Role.all {
+        <BoneButton creature={creature} role={role} plinth={plinth}/>
+      }
       if @is_solved { <div class="revived"><Beast creature={creature}/></div> }
     </div>
     <Placard creature={creature} is_restored={@is_solved}/>

@@ -25,12 +25,16 @@ pub view Guide(on.close) {
       <li>
         "Choose two heads, two middles or two tails to swap them, or drag a bone to another skeleton."
       </li>
-      <li>"Every field note is true of the original words. A tick means that the exhibits agree."</li>
+      <li>
+        "Every field note is true of the original words. A tick means that the exhibits agree."
+      </li>
       <li>
         "You win when every skeleton is a word in the catalog, and every note has its tick. Only one "
         "set of words does that, and they may stand in any order."
       </li>
-      <li>"If you're stuck, the catalog lists the words, and a hint names two bones that go together."</li>
+      <li>
+        "If you're stuck, the catalog lists the words, and a hint names two bones that go together."
+      </li>
     </ul>
     <shortcuts.Sheet commands={keys.commands} class="wide-only"/>
   </Folio>
@@ -38,6 +42,8 @@ pub view Guide(on.close) {
 
 view Word(mount: Mount) {
   <span class="word">
-    for role in Role.all { <b class="tag {role.name}">{mount.letters(role).upper_ascii()}</b> }
+    for role in Role.all {
+      <b class="tag {role.name}">{mount.letters(role).upper_ascii()}</b>
+    }
   </span>
 }

@@ -17,7 +17,12 @@ const places: List<Text> = [
 pub view Notebook() {
   <section class="notebook light" aria-label="Field notes">
     <h2>"Field notes"</h2>
-    <ol class="notes" class.is-crowded={curator.game.puzzle.notes.size > 6} aria-live="polite" aria-relevant="additions">
+    <ol
+      class="notes"
+      class.is-crowded={curator.game.puzzle.notes.size > 6}
+      aria-live="polite"
+      aria-relevant="additions"
+    >
       // The newest hint is on top, next to the button that asked for it.
       for i, hint in reverse curator.game.hints key i {
         <Entry note={hint} dateline="Telegram from the dig" is_hint/>

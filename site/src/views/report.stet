@@ -26,7 +26,8 @@ pub view Report() {
       </a>
     }
     <div class="row">
-      if Wing.all.get(Int(here.wing) + 1) is some(wing) and curator.journal.next_in(wing) is some(next) {
+      if Wing.all.get(Int(here.wing) + 1) is some(wing)
+          and curator.journal.next_in(wing) is some(next) {
         <a class="button" href={curator.link_to(next)}>"Try {wing.title}"</a>
       }
       <button on.click={curator.play_again()}>"Play again"</button>

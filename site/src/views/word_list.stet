@@ -16,7 +16,8 @@ pub view WordList(on.close) {
         <section>
           <h3><span class="tag head">{head.upper_ascii()}</span></h3>
           <ul>
-            for word in groupings.words_headed(head, @start).sorted_by(it => it.spelling()) key word {
+            for word in groupings.words_headed(head, @start).sorted_by(it => it.spelling())
+                key word {
               <Word word={word}/>
             }
           </ul>
