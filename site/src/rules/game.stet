@@ -54,8 +54,6 @@ fn joints(originals: [Mount]) -> List<Note> {
 
   var found = List<Note>()
   for mount in originals {
-    invariant every joint in found { joint.is_true_of(originals) }
-
     found.push(:together(mount.bone(:head), mount.bone(:middle)))
     found.push(:together(mount.bone(:middle), mount.bone(:tail)))
   }

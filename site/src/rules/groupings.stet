@@ -95,6 +95,8 @@ proof fn nothing_is_lost(partials: [List<Mount>], mounts: [Mount], originals: [M
     prove words_headed(head, originals).has(next)
     prove not partial.any(mount => mount.shares_a_bone(next))
     prove extended(partials, words_headed(head, originals)).has(partial + [next])
+
+    // So this is the longer start that the claim asks for.
     prove is_start_of(partial + [next], mounts, originals[..done + 1])
   }
 }

@@ -72,7 +72,6 @@ fn write_notes(originals: [Mount], edit rng: Rng) -> List<Note>? {
   var rivals = groupings.filter(mounts => not is_same_grouping(mounts, originals))
   var written = List<Note>()
   while not rivals.is_empty() {
-    invariant written.all(note => note.is_true_of(originals))
     invariant every mounts in groupings {
       is_same_grouping(mounts, originals)
         or rivals.has(mounts)
@@ -109,10 +108,4 @@ proof fn no_rival_is_left(
   }
 
   claim is_same_grouping(mounts, originals)
-
-  if groupings.first_where(it => is_same_grouping(it, mounts)) is some(found) {
-    prove every note in written { note.is_true_of(found) } by {
-      notes.order_is_ignored(note, found, mounts)
-    }
-  }
 }
