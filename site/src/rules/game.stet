@@ -21,6 +21,9 @@ pub type Game {
 
 // Replays the swaps, apart from any that are impossible or come after the puzzle was solved.
 pub fn Game.new(take puzzle: Puzzle, progress: Progress) -> Game {
+  claim result.puzzle == puzzle
+  claim if progress.swaps.is_empty() { not result.is_solved() }
+
   offered = joints(puzzle.originals)
   hints = progress.hints.filter_map(position => offered.get(position))
   var game = Game { mounts: puzzle.start, puzzle, swap_count: 0, hints }
@@ -29,6 +32,13 @@ pub fn Game.new(take puzzle: Puzzle, progress: Progress) -> Game {
 }
 
 fn Game.make(edit self, swap: Swap) {
+  claim @puzzle == old @puzzle
+  claim if swap.is_possible(@mounts.size) and not old @is_solved() {
+    @mounts == swapped(old @mounts, swap)
+  } else {
+    @mounts == old @mounts
+  }
+
   if @is_solved() or not swap.is_possible(@mounts.size) { return }
   @mounts = swapped(@mounts, swap)
   @swap_count += 1
