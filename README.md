@@ -31,12 +31,12 @@ These are proved, for every puzzle that the code can make and any swaps, includi
 have been tampered with. The claims are in site/src/rules, mostly on `Puzzle` and `Game`.
 
 - Every chunk is used exactly once, and keeps its role. A swap trades two bones and moves no others.
-- The originals are built-in words, and every note and every hint is true of them.
+- Every note and every hint is true of the originals.
 - Only one grouping of the bones into built-in words fits the notes.
 - The game is won exactly when the skeletons are the originals, and it never starts out won.
 
-The exhibits also start as built-in words, none of them an original. That's checked each time that a
-puzzle is made, and it's proved that no puzzle gets past the check.
+The originals are built-in words, and the exhibits start as other built-in words with the same bones.
+That's checked each time that a puzzle is made, and it's proved that no puzzle gets past the check.
 
 These are only tested:
 

@@ -32,6 +32,7 @@ test "a carried bone stays under the pointer" {
 test "a bone that's dropped on the notes, or on its own skeleton, goes back" {
   tab = open_tab("/")
   carry(tab, "head CL", each(css(".notebook"), "tail B", "head CL"))
+  expect tab.count(css(".is-target")) == 0
   tab.pointer_up()
   expect words(tab) == untouched and tab.count(css("[aria-pressed=true]")) == 0
   swap(tab, "head CL", "head D")
