@@ -1,3 +1,6 @@
+import codec
+import sha256
+import ./bones { Bone }
 import ./notes { Note }
 
 // A slow model, which shares no code with the search: every order of the middles and the tails.
@@ -49,4 +52,47 @@ test "a collection is the same each time, and differs from the next" {
   first = Collection { wing: :gallery, number: 1 }
   expect first.dig() == first.dig()
   expect first.dig().originals != Collection { ..first, number: 2 }.dig().originals
+}
+
+// All that a link or a saved game relies on. Saved swaps count plinths in the start, and saved
+// hints count joints in the originals, so the order of both matters.
+fn written_out(found: Puzzle) -> Text {
+  "{row(found.start)} / {row(found.originals)} / {found.notes.map(note => brief(note)).join(", ")}"
+}
+
+fn row(mounts: [Mount]) -> Text {
+  mounts.map(it => "{it.head}-{it.middle}-{it.tail}").join(" ")
+}
+
+fn brief(note: Note) -> Text {
+  match note {
+    :together(first, second) => "{label(first)} with {label(second)}"
+    :apart(first, second) => "{label(first)} without {label(second)}"
+    :belonged(bone, kind) => "{label(bone)} is {kind.name}"
+    :measured(bone, letters) => "{label(bone)} has {letters}"
+    :present(kind) => "some {kind.name}"
+  }
+}
+
+fn label(bone: Bone) -> Text { "{bone.role.name} {bone.letters}" }
+
+expect written_out(Collection { wing: :cabinet, number: 1 }.dig())
+  == "cl-u-b cr-o-ck d-a-wn / d-u-ck cl-o-wn cr-a-b / "
+    + "head cr with middle a, head cr is edible, head d is animal"
+
+// These are digests of the puzzles that have been published. If one no longer matches, then links
+// and saved games open other puzzles, so only replace it if that's what you mean to do.
+table published_digest(wing: Wing) -> Str {
+  :cabinet => "5598630028617cb5"
+  :gallery => "a95a39b5f73281e7"
+  :hall    => "7baf9046e6ed9bff"
+  :rotunda => "f0d0de064ef28b8b"
+  :vaults  => "294316fdeb23f5f3"
+}
+
+test "every numbered collection is still the puzzle that was published" {
+  set_time_limit(5m)
+  wing = each(Wing.cabinet, :gallery, :hall, :rotunda, :vaults)
+  lines = List.filled_by(500, i => written_out(Collection { wing, number: Number(i + 1) }.dig()))
+  expect codec.hex(sha256.sha256(lines.join("\n"))[..8]) == published_digest(wing)
 }
