@@ -1,3 +1,5 @@
+import ./model
+
 expect is_word("goat") and is_word("carrot") and is_word("thus")
 expect not is_word("") and not is_word("goa") and not is_word("zoat")
 
@@ -15,4 +17,11 @@ test "every word is in lower case, and long enough for three chunks" {
 
 test "every trait is shared by enough words that it doesn't give one away" (each_trait: Trait) {
   expect entries.count((_, traits) => traits.has(each_trait)) >= 20
+}
+
+test "the words and their traits are those that the model reads, with no trait listed twice" {
+  expect Set.of(entries.keys()) == model.known_words
+  for word in model.known_words {
+    expect is_word(word) and traits_of(word) == Trait.all.filter(it => model.has_trait(word, it))
+  }
 }

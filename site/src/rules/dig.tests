@@ -1,35 +1,50 @@
 import codec
 import sha256
 import ./bones { Bone }
+import ./model
 import ./notes { Note }
 
-// A slow model, which shares no code with the search: every order of the middles and the tails.
-fn every_grouping(originals: [Mount]) -> List<List<Mount>> {
-  orders = permutations(originals.size)
-  orders.flat_map(middles => orders.map(tails => List.filled_by(originals.size, i => Mount {
-    head: originals[i].head,
-    middle: originals[middles[i]].middle,
-    tail: originals[tails[i]].tail,
-  })))
-}
-
-fn permutations(size: Int) -> List<List<Int>> {
-  if size == 0 { return [[]] }
-  permutations(size - 1)
-    .flat_map(order => List.filled_by(size, at => { order[..at] + [size - 1] + order[at..] }))
-}
-
-fn count_fitting(originals: [Mount], written: [Note]) -> Int {
-  every_grouping(originals).count(mounts => notes.fits(mounts, written))
-}
-
 test "trying every grouping finds one that fits, and more without the last note" {
+  set_time_limit(2m)
   for wing in Wing.all {
     for number in 1..=(if wing.skeletons > 5 { 1 } else { 6 }) {
       found = Collection { wing, number }.dig()
-      expect count_fitting(found.originals, found.notes) == 1
-      expect count_fitting(found.originals, found.notes[..found.notes.size - 1]) > 1
+      tried = model.every_grouping(found.originals).filter(mounts => model.fits(mounts, []))
+      expect tried.count(mounts => model.fits(mounts, found.notes)) == 1
+      expect tried.count(mounts => model.fits(mounts, found.notes[..found.notes.size - 1])) > 1
+
+      // The next test relies on the model's quicker search.
+      quick = model.word_groupings(found.originals)
+      expect quick.size == tried.size and Set.of(quick) == Set.of(tried)
     }
+  }
+}
+
+test "in every collection, the model's notes narrow the groupings down to the originals" {
+  set_time_limit(5m)
+  wing = each(Wing.cabinet, :gallery, :hall, :rotunda, :vaults)
+  for number in 1..=collections_per_wing {
+    found = Collection { wing, number }.dig()
+    for role in bones.Role.all {
+      chunks = model.column(found.originals, role)
+      expect Set.of(chunks).size == wing.skeletons
+      expect model.column(found.start, role).sorted() == chunks.sorted()
+    }
+
+    expect found.start.all(mount => model.is_word(mount))
+    var left = model.word_groupings(found.originals)
+    expect left.size >= wing.groupings
+    for mounts in left {
+      expect notes.fits(mounts, found.notes) == (mounts == found.originals)
+    }
+
+    for note in found.notes {
+      count_before = left.size
+      left.retain(mounts => model.is_true(note, mounts))
+      expect left.size < count_before
+    }
+
+    expect left == [found.originals]
   }
 }
 

@@ -1,4 +1,5 @@
 import ./helpers { head, middle, mounts, tail }
+import ./model
 
 const original = mounts("g-oa-t b-ea-r")
 const mixed = mounts("b-oa-t g-ea-r")
@@ -32,4 +33,29 @@ test "every kind of note is on offer" {
   expect offered.has(:measured(head("g"), 4))
   expect offered.has(:present(:animal))
   expect offered.count(note => note is :together(_, _)) == 6
+}
+
+// Every note that could be written about these bones, whether it's true or not.
+fn possible_notes(collection: [Mount]) -> List<Note> {
+  named = collection.flat_map(mount => bones.Role.all.map(role => mount.bone(role)))
+  var found = Trait.all.map(kind => Note.present(kind))
+  for bone in named {
+    for other in named { found.extend([:together(bone, other), :apart(bone, other)]) }
+    for kind in Trait.all { found.push(:belonged(bone, kind)) }
+    for letters in 2..=7 { found.push(:measured(bone, letters)) }
+  }
+
+  found
+}
+
+// In the first of these, B and T are both heads and tails.
+test "any note means what the model says, however the bones are grouped" {
+  collection = mounts(each("b-a-t t-u-b dr-ea-m", "k-i-ng st-a-r b-oo-t", "ca-rr-ot ro-ck-et"))
+  for grouping in model.every_grouping(collection) {
+    for note in possible_notes(collection) {
+      expect note.is_true_of(grouping) == model.is_true(note, grouping)
+    }
+
+    expect fits(grouping, []) == model.fits(grouping, [])
+  }
 }

@@ -1,0 +1,86 @@
+// A slow, plain model of the game, written from SPEC.md. It uses the program's types and its data
+// files, but calls none of its functions, so that a slip in one of them can't be in both.
+import ./bones { Bone, Mount, Role }
+import ./catalog { Trait }
+import ./notes { Note }
+
+const word_file: Str = embed "data/words.txt"
+const trait_file: Str = embed "data/traits.txt"
+pub const known_words: Set<Text> = Set.of(word_file.words().list().map(word => "{word}"))
+
+// Each fact reads like "edible: pear".
+const facts: Set<Text> = Set.of(trait_file.lines().flat_map(line => facts_in(line)))
+
+fn facts_in(line: Str) -> List<Text> {
+  if line.is_blank() { return [] }
+  parts = line.words().list()
+  parts[1..].map(word => "{parts[0]} {word}")
+}
+
+pub fn word(mount: Mount) -> Text { mount.head + mount.middle + mount.tail }
+
+pub fn is_word(mount: Mount) -> Bool { known_words.has(word(mount)) }
+
+pub fn has_trait(spelling: Str, kind: Trait) -> Bool { facts.has("{kind.name}: {spelling}") }
+
+// The bones of one role, from the first plinth to the last.
+pub fn column(mounts: [Mount], role: Role) -> List<Text> {
+  mounts.map(mount => match role {
+    :head => "{mount.head}"
+    :middle => "{mount.middle}"
+    :tail => "{mount.tail}"
+  })
+}
+
+fn owner(bone: Bone, mounts: [Mount]) -> Mount {
+  mounts[column(mounts, bone.role).find(bone.letters) else panic("the bone isn't on show")]
+}
+
+pub fn is_true(note: Note, mounts: [Mount]) -> Bool {
+  match note {
+    :together(first, second) => owner(first, mounts) == owner(second, mounts)
+    :apart(first, second) => owner(first, mounts) != owner(second, mounts)
+    :belonged(bone, kind) => has_trait(word(owner(bone, mounts)), kind)
+    :measured(bone, letters) => word(owner(bone, mounts)).char_count() == letters
+    :present(kind) => mounts.count(mount => has_trait(word(mount), kind)) >= 1
+  }
+}
+
+pub fn fits(mounts: [Mount], notes: [Note]) -> Bool {
+  mounts.all(mount => is_word(mount)) and notes.all(note => is_true(note, mounts))
+}
+
+// Every order of the middles and the tails, whether or not they make words.
+pub fn every_grouping(mounts: [Mount]) -> List<List<Mount>> {
+  orders = permutations(mounts.size)
+  orders.flat_map(middles => orders.map(tails => List.filled_by(mounts.size, i => Mount {
+    head: mounts[i].head,
+    middle: mounts[middles[i]].middle,
+    tail: mounts[tails[i]].tail,
+  })))
+}
+
+fn permutations(size: Int) -> List<List<Int>> {
+  if size == 0 { return [[]] }
+  permutations(size - 1)
+    .flat_map(order => List.filled_by(size, at => { order[..at] + [size - 1] + order[at..] }))
+}
+
+// Those of `every_grouping` that are all words. It gives up on a skeleton as soon as it isn't one,
+// which is quick enough to try on the whole museum.
+pub fn word_groupings(mounts: [Mount]) -> List<List<Mount>> {
+  if mounts.is_empty() { return [[]] }
+  var found = List<List<Mount>>()
+  for with_middle in 0..mounts.size {
+    for with_tail in 0..mounts.size {
+      first = Mount { ..mounts[0], middle: mounts[with_middle].middle, tail: mounts[with_tail].tail }
+      if not is_word(first) { continue }
+      var rest: List<Mount> = mounts
+      rest[with_middle].middle = mounts[0].middle
+      rest[with_tail].tail = mounts[0].tail
+      for others in word_groupings(rest[1..]) { found.push([first] + others) }
+    }
+  }
+
+  found
+}
