@@ -23,20 +23,51 @@ pub type Game {
 pub fn Game.new(take puzzle: Puzzle, progress: Progress) -> Game {
   claim result.puzzle == puzzle
   claim if progress.swaps.is_empty() { not result.is_solved() }
+  claim result.mounts == mounts_after(progress.swaps, puzzle)
+  claim result.swap_count == swaps_made(progress.swaps, puzzle)
+  claim result.hints
+    == progress.hints.filter_map(position => joints(puzzle.originals).get(position))
 
   offered = joints(puzzle.originals)
   hints = progress.hints.filter_map(position => offered.get(position))
   var game = Game { mounts: puzzle.start, puzzle, swap_count: 0, hints }
-  for swap in progress.swaps { game.make(swap) }
+  for done, swap in progress.swaps {
+    invariant game.mounts == mounts_after(progress.swaps[..done], game.puzzle)
+    invariant game.swap_count == swaps_made(progress.swaps[..done], game.puzzle)
+
+    game.make(swap)
+  }
+
   game
 }
 
+// The start, with each swap that's allowed made in turn.
+spec fn mounts_after(swaps: [Swap], puzzle: Puzzle) -> [Mount] {
+  last = swaps.last() else return puzzle.start
+  before = mounts_after(swaps[..swaps.size - 1], puzzle)
+  if is_allowed(last, before, puzzle) { swapped(before, last) } else { before }
+}
+
+// How many of the swaps were allowed when their turn came.
+spec fn swaps_made(swaps: [Swap], puzzle: Puzzle) -> Int {
+  last = swaps.last() else return 0
+  earlier = swaps[..swaps.size - 1]
+  swaps_made(earlier, puzzle) + Int(is_allowed(last, mounts_after(earlier, puzzle), puzzle))
+}
+
+// A swap needs two different plinths, and a puzzle that isn't yet solved.
+spec fn is_allowed(swap: Swap, mounts: [Mount], puzzle: Puzzle) -> Bool {
+  swap.from != swap.to
+    and max(swap.from, swap.to) < mounts.size
+    and not is_same_grouping(mounts, puzzle.originals)
+}
+
 fn Game.make(edit self, swap: Swap) {
-  claim @puzzle == old @puzzle
-  claim if swap.is_possible(@mounts.size) and not old @is_solved() {
-    @mounts == swapped(old @mounts, swap)
+  claim @puzzle == old @puzzle and @hints == old @hints
+  claim if is_allowed(swap, old @mounts, @puzzle) {
+    @mounts == swapped(old @mounts, swap) and @swap_count == old @swap_count + 1
   } else {
-    @mounts == old @mounts
+    @mounts == old @mounts and @swap_count == old @swap_count
   }
 
   if @is_solved() or not swap.is_possible(@mounts.size) { return }
@@ -53,14 +84,48 @@ pub fn Game.is_solved(self) -> Bool {
 
 // The first joint that's wrong on the plinths, and that no note or hint has already given.
 pub fn Game.next_hint(self) -> Size? {
+  // A hint always tells the player something that they need, and haven't been told.
+  claim if result is some(position) {
+    joints(@puzzle.originals).get(position) is some(hint)
+      and not hint.is_true_of(@mounts)
+      and not (@hints + @puzzle.notes).has(hint)
+  }
+
+  // Nobody is left stuck. If the hints have run out, a joint in the notebook is still to be mended.
+  claim if result is none and not @is_solved() {
+    (@hints + @puzzle.notes).any(note => note is :together(_, _) and not note.is_true_of(@mounts))
+  }
+
+  proof joints_settle_it(@mounts, @puzzle.originals)
   joints(@puzzle.originals).find_where(joint => {
     not (joint.is_true_of(@mounts) or @hints.has(joint) or @puzzle.notes.has(joint))
   })
 }
 
+// Only the originals have every joint right.
+proof fn joints_settle_it(mounts: [Mount], originals: [Mount]) {
+  require is_regrouping(mounts, originals)
+  claim is_same_grouping(mounts, originals)
+    or joints(originals).any(joint => joint is :together(_, _) and not joint.is_true_of(mounts))
+
+  offered = joints(originals)
+  if originals.find_where(original => not mounts.has(original)) is some(i) {
+    prove not offered[2 * i].is_true_of(mounts) or not offered[2 * i + 1].is_true_of(mounts)
+  } else {
+    prove is_same_grouping(mounts, originals)
+  }
+}
+
 // Notes that join each head to its middle, and each middle to its tail.
 fn joints(originals: [Mount]) -> List<Note> {
   claim every joint in result { joint.is_true_of(originals) }
+
+  // Saved hints are positions in this list, so its order can't change.
+  claim result.size == 2 * originals.size
+  claim every i, mount in originals {
+    result[2 * i] == :together(mount.bone(:head), mount.bone(:middle))
+      and result[2 * i + 1] == :together(mount.bone(:middle), mount.bone(:tail))
+  }
 
   var found = List<Note>()
   for mount in originals {
@@ -73,5 +138,8 @@ fn joints(originals: [Mount]) -> List<Note> {
 
 // The plinth that this bone is on.
 pub fn Game.plinth_of(self, bone: bones.Bone) -> Size? {
+  claim every plinth, mount in @mounts { (result == plinth) == mount.has(bone) }
+  claim (result is none) == not @mounts.any(mount => mount.has(bone))
+
   @mounts.find_where(mount => mount.has(bone))
 }

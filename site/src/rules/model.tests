@@ -73,7 +73,12 @@ pub fn word_groupings(mounts: [Mount]) -> List<List<Mount>> {
   var found = List<List<Mount>>()
   for with_middle in 0..mounts.size {
     for with_tail in 0..mounts.size {
-      first = Mount { ..mounts[0], middle: mounts[with_middle].middle, tail: mounts[with_tail].tail }
+      first = Mount {
+        ..mounts[0],
+        middle: mounts[with_middle].middle,
+        tail: mounts[with_tail].tail,
+      }
+
       if not is_word(first) { continue }
       var rest: List<Mount> = mounts
       rest[with_middle].middle = mounts[0].middle
