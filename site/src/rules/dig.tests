@@ -33,6 +33,8 @@ test "in every collection, the model's notes narrow the groupings down to the or
 
     expect found.start.all(mount => model.is_word(mount))
     var left = model.word_groupings(found.originals)
+    searched = all_groupings(found.originals)
+    expect searched.size == left.size and Set.of(searched) == Set.of(left)
     expect left.size >= wing.groupings
     for mounts in left {
       expect notes.fits(mounts, found.notes) == (mounts == found.originals)

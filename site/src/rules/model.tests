@@ -89,3 +89,18 @@ pub fn word_groupings(mounts: [Mount]) -> List<List<Mount>> {
 
   found
 }
+
+// Every word that these bones can spell, in alphabetical order within each head.
+pub fn spellable(mounts: [Mount]) -> List<Mount> {
+  var found = List<Mount>()
+  for first in mounts {
+    for second in mounts {
+      for third in mounts {
+        mount = Mount { head: first.head, middle: second.middle, tail: third.tail }
+        if is_word(mount) { found.push(mount) }
+      }
+    }
+  }
+
+  found.sorted_by(mount => ("{mount.head}", word(mount)))
+}
