@@ -60,6 +60,22 @@ pub fn is_regrouping(mounts: [Mount], originals: [Mount]) -> Bool {
     and are_bones_in(originals, mounts)
 }
 
+// The rules are stated with `is_regrouping`, so this checks it against counting the bones.
+pub proof fn uses_each_bone_once(mounts: [Mount], originals: [Mount], bone: Bone) {
+  require is_regrouping(mounts, originals)
+  claim mounts.count(mount => mount.has(bone)) == Int(originals.any(mount => mount.has(bone)))
+}
+
+pub proof fn any_order_will_do(shuffled: [Mount], mounts: [Mount], originals: [Mount]) {
+  require is_permutation(shuffled, mounts) and is_regrouping(mounts, originals)
+  claim is_regrouping(shuffled, originals)
+
+  permutation_distinct(shuffled, mounts, it => it.head)
+  permutation_distinct(shuffled, mounts, it => it.middle)
+  permutation_distinct(shuffled, mounts, it => it.tail)
+  prove has_no_repeats(shuffled)
+}
+
 // The two have the same skeletons, whichever plinths they stand on.
 pub fn is_same_grouping(mounts: [Mount], others: [Mount]) -> Bool {
   mounts.all(mount => others.has(mount)) and others.all(other => mounts.has(other))

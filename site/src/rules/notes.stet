@@ -1,5 +1,5 @@
 // What the field notes can say, and whether a row of skeletons agrees with them.
-import ./bones { Bone, Mount }
+import ./bones { Bone, Mount, Role }
 import ./catalog { Trait }
 
 pub type Note =
@@ -22,6 +22,25 @@ pub fn Note.describes(self, mount: Mount) -> Bool {
 pub fn Note.is_true_of(self, mounts: [Mount]) -> Bool {
   is_found = mounts.any(mount => @describes(mount))
   if self is :apart(_, _) { not is_found } else { is_found }
+}
+
+// What a note says about a bone is true of the one skeleton that has that bone.
+pub proof fn is_about_its_skeleton(
+  mounts: [Mount],
+  owner: Mount,
+  role: Role,
+  other: Bone,
+  kind: Trait,
+  letters: Int,
+) {
+  require bones.has_no_repeats(mounts) and mounts.has(owner)
+
+  spec bone = owner.bone(role)
+  claim Note.together(bone, other).is_true_of(mounts) == owner.has(other)
+  claim Note.apart(bone, other).is_true_of(mounts) == not owner.has(other)
+  claim Note.belonged(bone, kind).is_true_of(mounts) == owner.traits().has(kind)
+  claim Note.measured(bone, letters).is_true_of(mounts)
+    == (owner.head.size + owner.middle.size + owner.tail.size == letters)
 }
 
 // No note depends on which plinth a skeleton stands on.

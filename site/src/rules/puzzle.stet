@@ -24,6 +24,15 @@ pub type Puzzle {
     }
   }
 
+  // Notes are only added until then, so each rules out a grouping that fitted those before it.
+  claim every i, note in @notes { is_needed(note, @notes[..i], @originals) }
+
+spec fn is_needed(note: Note, earlier: [Note], originals: [Mount]) -> Bool {
+  any mounts: List<Mount> {
+    is_regrouping(mounts, originals) and fits(mounts, earlier) and not note.is_true_of(mounts)
+  }
+}
+
 // Returns none unless these are words whose bones can be mixed up into entirely different words.
 pub fn Puzzle.of(originals: [Mount], edit rng: Rng) -> Puzzle? {
   claim if result is some(puzzle) { puzzle.originals == originals }
@@ -32,16 +41,21 @@ pub fn Puzzle.of(originals: [Mount], edit rng: Rng) -> Puzzle? {
   if not originals.all(mount => mount.is_word()) { return none }
 
   var start = try best_start(all_groupings(originals), originals)
+  spec unshuffled = start
   rng.shuffle(edit start)
-  if not is_regrouping(start, originals) { return none }
-  if not start.all(mount => mount.is_word() and not originals.has(mount)) { return none }
-
+  proof bones.any_order_will_do(start, unshuffled, originals)
   Puzzle { originals, start, notes: try write_notes(originals, edit rng) }
 }
 
 // Of the groupings in which no skeleton is right, the one that makes the best exhibition. Its words
 // are things that the catalog knows about, and few of them are nearly right.
 pub fn best_start(groupings: [List<Mount>], originals: [Mount]) -> List<Mount>? {
+  claim if result is some(start) {
+    groupings.has(start) and start.all(mount => not originals.has(mount))
+  } else {
+    groupings.all(mounts => mounts.any(mount => originals.has(mount)))
+  }
+
   groupings
     .filter(mounts => not mounts.any(mount => originals.has(mount)))
     .min_by(mounts => mounts.sum(mount => drawbacks(mount, originals)))
@@ -67,6 +81,10 @@ fn write_notes(originals: [Mount], edit rng: Rng) -> List<Note>? {
     }
   }
 
+  claim if result is some(written) {
+    every i, note in written { is_needed(note, written[..i], originals) }
+  }
+
   groupings = all_groupings(originals)
   offered = notes.true_notes(originals)
   var rivals = groupings.filter(mounts => not is_same_grouping(mounts, originals))
@@ -77,6 +95,9 @@ fn write_notes(originals: [Mount], edit rng: Rng) -> List<Note>? {
         or rivals.has(mounts)
         or written.any(note => not note.is_true_of(mounts))
     }
+
+    invariant every mounts in rivals { is_regrouping(mounts, originals) and fits(mounts, written) }
+    invariant every i, earlier in written { is_needed(earlier, written[..i], originals) }
 
     note = try digger.next_note(offered, rivals, written, edit rng)
     written.push(note)
