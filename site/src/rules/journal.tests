@@ -1,4 +1,5 @@
 import ./bones { Swap }
+import ./helpers { mounts }
 
 fn gallery(number: Number) -> Collection { Collection { wing: :gallery, number } }
 
@@ -23,4 +24,13 @@ test "the next collection skips those that are restored, and wraps around" {
 
   for number in 1..=dig.collections_per_wing { journal.mark_restored(gallery(number)) }
   expect journal.next_in(:gallery) is none
+}
+
+test "a word that's restored again with other bones' shapes keeps its first creature" {
+  [goat, bear, pig] = creature.cast(mounts("g-oa-t b-ea-r p-i-g"), 1) else panic("there are three")
+  other_goat = Creature { ..goat, skull: bear.skull }
+  var journal = Journal()
+  journal.adopt([goat, bear])
+  journal.adopt([other_goat, pig, pig])
+  expect other_goat != goat and journal.creatures == [goat, bear, pig]
 }
