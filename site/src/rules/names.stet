@@ -5,7 +5,10 @@ import ./creature { Creature, Skull }
 pub fn latin_name(creature: Creature) -> Text {
   word = creature.mount.spelling()
   stem = word.strip_suffix("e") else word
-  genus = stem.first_bytes(1).upper_ascii() + stem[1..] + ending(creature.skull)
+
+  // A saved creature may have been edited by hand, so its first letter may not be a single byte.
+  initial = stem.first_bytes(1)
+  genus = initial.upper_ascii() + stem[initial.size..] + ending(creature.skull)
   if creature.mount.traits().first() is some(kind) { "{genus} {epithet(kind)}" } else { genus }
 }
 

@@ -7,3 +7,8 @@ fn name(chunks: Str, skull: Skull) -> Text {
 expect name("cr-a-b", :tusked) == "Crabodon edulis"
 expect name("k-i-te", :tyrant) == "Kitosaurus ferox"
 expect name("th-u-s", :tyrant) == "Thusosaurus"
+expect name("é-t-é", :tyrant) == "étéosaurus"
+
+test "any creature that could have been saved has a name" (saved: Creature) {
+  expect latin_name(saved).contains(ending(saved.skull))
+}
