@@ -49,10 +49,7 @@ pub fn swap(made: Swap) {
 }
 
 pub fn undo() {
-  if not @can_undo { return }
-  var after = copy @progress
-  _ = after.swaps.pop()
-  save(after)
+  if @can_undo { save(@progress.undone(@puzzle)) }
 }
 
 // The hints are kept, since they can't be unseen.

@@ -18,6 +18,16 @@ test "Undo takes back one swap at a time, even after a reload" {
   expect words(tab) == ["CLUB", "CROCK", "DAWN"] and tab.is_disabled("Undo")
 }
 
+test "Undo takes back a real swap, even if an impossible one was saved after it" {
+  tab = open_tab("/")
+  swaps = `[{"role": "head", "from": 0, "to": 2}, {"role": "head", "from": 0, "to": 9}]`
+  entry = `{"collection": {"wing": "cabinet", "number": 1}, "progress": {"swaps": ` + swaps + "}}"
+  tab.store(:local, "the-wrong-head", `{"entries": [` + entry + "]}")
+  expect words(tab) == ["DUB", "CROCK", "CLAWN"]
+  tab.click("Undo")
+  expect words(tab) == ["CLUB", "CROCK", "DAWN"] and tab.is_disabled("Undo")
+}
+
 test "a hint is a true note that the skeletons disagree with, and Start over keeps it" {
   tab = open_tab("/")
   tab.click("Hint")
