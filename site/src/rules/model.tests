@@ -60,7 +60,7 @@ pub fn every_grouping(mounts: [Mount]) -> List<List<Mount>> {
   })))
 }
 
-fn permutations(size: Int) -> List<List<Int>> {
+pub fn permutations(size: Int) -> List<List<Int>> {
   if size == 0 { return [[]] }
   permutations(size - 1)
     .flat_map(order => List.filled_by(size, at => { order[..at] + [size - 1] + order[at..] }))
