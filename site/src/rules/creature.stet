@@ -28,6 +28,11 @@ pub fn cast(mounts: [Mount], seed: Int) -> List<Creature> {
 
 // Puts a creature together from the cast's bones, which keep their shapes.
 pub fn assemble(mount: Mount, members: [Creature]) -> Creature {
+  claim result.mount == mount
+  claim members.any(it => it.mount.head == mount.head and it.skull == result.skull)
+  claim members.any(it => it.mount.middle == mount.middle and it.frame == result.frame)
+  claim members.any(it => it.mount.tail == mount.tail and it.tail == result.tail)
+
   Creature {
     mount,
     skull: donor(mount, :head, members).skull,

@@ -14,3 +14,11 @@ test "a bone keeps its shape in another skeleton" {
   expect built.frame == members[1].frame
   expect built.tail == members[0].tail
 }
+
+test "the shapes are no clue, since they don't depend on the letters" (seed: Int) {
+  (some_cast, other_cast) =
+    (cast(mounts("g-oa-t b-ea-r p-i-g"), seed), cast(mounts("d-u-ck cr-a-b cl-o-wn"), seed))
+  for i, member in some_cast {
+    expect other_cast[i] == Creature { ..member, mount: other_cast[i].mount }
+  }
+}
