@@ -1,6 +1,7 @@
 // Reads the page as a player would, and turns what it says back into values for the model to judge.
 // The wording is written out again here, so that a phrase can't drift away from its meaning.
 import test_tabs { BrowserTab, css, open_tab }
+import ./helpers { swap }
 import ./rules/bones { Bone, Mount, Role }
 import ./rules/catalog { Trait }
 import ./rules/dig { Collection }
@@ -21,6 +22,26 @@ pub fn mounts_on(tab: BrowserTab) -> List<Mount> {
 // The hints are included, and come first.
 pub fn notes_on(tab: BrowserTab) -> List<Note> {
   tab.texts(css(".note p")).map(text => read_note(text) else panic("can't read \"{text}\""))
+}
+
+// Works the puzzle out from nothing but the bones and the sentences that the page shows.
+pub fn answer_on(tab: BrowserTab) -> List<Mount> {
+  written = notes_on(tab)
+  fitting = model.word_groupings(mounts_on(tab)).filter(mounts => model.fits(mounts, written))
+  expect fitting.size == 1
+  fitting[0]
+}
+
+// Leaves each head where it is, and fetches its middle and its tail.
+pub fn solve(tab: BrowserTab) {
+  for plinth, wanted in answer_on(tab) {
+    for role in [Role.middle, :tail] {
+      (there, needed) = (mounts_on(tab)[plinth].letters(role), wanted.letters(role))
+      if there == needed { continue }
+      expect tab.count(css(".report")) == 0
+      swap(tab, "{role.name} {there.upper_ascii()}", "{role.name} {needed.upper_ascii()}")
+    }
+  }
 }
 
 // The labels that a placard or the catalog should give a word.

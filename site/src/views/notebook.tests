@@ -1,10 +1,8 @@
-import test_tabs { BrowserTab, css, open_tab }
+import test_tabs { css, open_tab }
 import ../helpers { advice, swap, verdicts, words }
-import ../reader { mounts_on, notes_on, open_collection }
-import ../rules/bones { Mount }
+import ../reader { answer_on, mounts_on, notes_on, open_collection, solve }
 import ../rules/catalog { Trait }
 import ../rules/dig { Collection, Wing }
-import ../rules/model
 
 with test_tabs
 
@@ -47,14 +45,6 @@ test "agreeing with every note isn't a win while a skeleton isn't a word" {
   expect words(tab) == ["STAG", "BUN", "PEAR"] and tab.count(css(".beast")) == 3
 }
 
-// Works the puzzle out from nothing but the bones and the sentences that the page shows.
-fn answer_on(tab: BrowserTab) -> List<Mount> {
-  written = notes_on(tab)
-  fitting = model.word_groupings(mounts_on(tab)).filter(mounts => model.fits(mounts, written))
-  expect fitting.size == 1
-  fitting[0]
-}
-
 fn first_collection_with(is_wanted: fn(Note) -> Bool) -> Collection {
   for number in 1..=dig.collections_per_wing {
     collection = Collection { wing: :cabinet, number }
@@ -84,14 +74,6 @@ test "in each wing, a reader who follows the sentences wins" {
   collection = Collection { wing: Wing.all[each(0..Wing.all.size)], number: 500 }
   (tab, found) = (open_collection(collection), collection.dig())
   expect mounts_on(tab) == found.start and notes_on(tab) == found.notes
-  for plinth, wanted in answer_on(tab) {
-    for role in [bones.Role.middle, :tail] {
-      (there, needed) = (mounts_on(tab)[plinth].letters(role), wanted.letters(role))
-      if there == needed { continue }
-      expect tab.count(css(".report")) == 0
-      swap(tab, "{role.name} {there.upper_ascii()}", "{role.name} {needed.upper_ascii()}")
-    }
-  }
-
+  solve(tab)
   expect tab.count(css(".report")) == 1 and Set.of(mounts_on(tab)) == Set.of(found.originals)
 }
