@@ -32,8 +32,9 @@ pub fn Game.new(take puzzle: Puzzle, progress: Progress) -> Game {
   hints = progress.hints.filter_map(position => offered.get(position))
   var game = Game { mounts: puzzle.start, puzzle, swap_count: 0, hints }
   for done, swap in progress.swaps {
+    // So far, the game is what the earlier swaps make of the start.
     invariant game.mounts == mounts_after(progress.swaps[..done], game.puzzle)
-    invariant game.swap_count == swaps_made(progress.swaps[..done], game.puzzle)
+      and game.swap_count == swaps_made(progress.swaps[..done], game.puzzle)
 
     game.make(swap)
   }

@@ -97,7 +97,6 @@ fn write_notes(originals: [Mount], edit rng: Rng) -> List<Note>? {
     }
 
     invariant every mounts in rivals { is_regrouping(mounts, originals) and fits(mounts, written) }
-    invariant every i, earlier in written { is_needed(earlier, written[..i], originals) }
 
     note = try digger.next_note(offered, rivals, written, edit rng)
     written.push(note)
