@@ -27,31 +27,74 @@ museum's catalog and every note has its tick. The words may stand in any order.
 
 ## The rules, and how they're kept
 
-These are proved, for every puzzle that the code can make and any swaps, including saved ones that
-have been tampered with. The claims are in site/src/rules, mostly on `Puzzle` and `Game`.
+### Proved
+
+These hold for every puzzle that the code can make and any swaps, including saved ones that have
+been tampered with. The claims are in site/src/rules, mostly on `Puzzle`, `Game` and `Journal`.
 
 - Every chunk is used exactly once, and keeps its role. A swap trades two bones and moves no others.
-- Every note and every hint is true of the originals.
-- Only one grouping of the bones into built-in words fits the notes.
+- The exhibits start as built-in words with the originals' bones, and not one of them is right.
+- Every note and every hint is true of the originals. A note that names a bone is about the one
+  skeleton that has that bone.
+- Only one grouping of the bones into built-in words fits the notes. Notes stop being added then,
+  and each rules out a grouping that fitted the notes before it.
+- The skeletons are the start with your swaps made in order, and the count is of the swaps that were
+  made. One that's impossible, or that comes after the win, is skipped and isn't counted.
+- Until you've won, Undo takes back just the last swap that was made, and keeps the hints.
 - The game is won exactly when the skeletons are the originals, and it never starts out won.
+- A new hint is one that the skeletons disagree with, and that you haven't been given. If the hints
+  run out before you've won, the notebook already joins two bones that are still apart.
+- The catalog's list for a head has each word that it makes with the collection's bones, once, and
+  has nothing else.
+- Saving one collection's progress leaves the others' alone. No change to the journal forgets a
+  restored collection, changes or removes a creature, or adds either of them twice. The next
+  collection is the first one onward in its wing that hasn't been restored.
 
-The originals are built-in words, and the exhibits start as other built-in words with the same bones.
-That's checked each time that a puzzle is made, and it's proved that no puzzle gets past the check.
+### Where the proofs stop
 
-These are only tested:
+- That the originals are built-in words, with no bone repeated, is checked each time that a puzzle
+  is made. It's proved that no puzzle gets past that check, but not that any puzzle is found.
+- They take the catalog as given. Reading it from its files is only tested, and so is the meaning of
+  "at least one of the finds".
+- They cover the rules' functions. That the page calls the right one and draws its answer is only
+  tested, and that includes restoring a collection only on a win.
+- A creature is known by its three chunks. That no word can be chunked in two ways is only tested.
+- A saved journal that was edited by hand may already list something twice, and it's shown as it is.
 
-- A puzzle is found at all. A test digs up all 2,500, and sees that none can spell anything on a
-  short list of rude words.
-- Notes stop being added as soon as one grouping is left. Some puzzles of each wing are compared
-  with trying every grouping.
-- What each kind of note means, and that its sentence on the page says the same.
-- The count of the fewest swaps, and that following the hints solves a puzzle.
-- The page: its figures and drawings, dragging, touch, keys, saving, several tabs and a phone's width.
+### Only tested
+
+site/src/rules/model.tests is a plain model of the game, which calls none of the program's
+functions. These are tried for all 2,500 collections:
+
+- A puzzle is found, and it's the same one as before, down to the order of its plinths and notes.
+- By the model's meaning of the notes, they leave just the originals.
+- The fewest swaps are those that a search of every position finds.
+- The bones can't spell anything on a short list of rude words.
+
+And these are tried on samples, except where it says "every":
+
+- A reader who has only the page's sentences finds the originals, for every trait and every wing.
+- The ticks, the placards and the counts agree with the model through long games in two tabs, and so
+  does the catalog's page in twenty collections.
+- Every word that can be an original wears the costume of each of its traits. Each plinth and each
+  pen draws its own creature.
+- Following the hints solves a puzzle, and a game that was saved earlier opens as it was left.
+- Dragging, touch, keys, saving and a phone's width.
+
+### Neither
 
 The catalog's 3,900 or so words and their traits were written by hand, and no test can tell that a
-pear really is edible. It lacks some real words, which count as wrong, and the placard then says
-"not in the catalog". Changing the lists in site/src/rules/data changes the numbered collections, so
-old links and unfinished games would then refer to other puzzles.
+pear really is edible, or that its drawing looks like a cherry. The catalog lacks some real words,
+which count as wrong, and the placard then says "not in the catalog".
+
+A browser has no lock on its storage, so if two tabs save within a few milliseconds, one tab's move
+can be lost.
+
+### Changing the puzzles
+
+The lists in site/src/rules/data, the table of wings and the search all decide which puzzle has
+which number. After a change to those, old links and unfinished games could refer to other puzzles.
+So site/src/rules/dig.tests keeps a digest of each wing, and fails if any puzzle has changed.
 
 ## The code
 
