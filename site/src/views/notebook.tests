@@ -77,3 +77,14 @@ test "in each wing, a reader who follows the sentences wins" {
   solve(tab)
   expect tab.count(css(".report")) == 1 and Set.of(mounts_on(tab)) == Set.of(found.originals)
 }
+
+test "an answer that a player could fairly give is ruled out by a note that it really breaks" {
+  tab = open_tab("/?wing=cabinet&number=451")
+  swap(tab, "head P", "head H")
+  expect words(tab) == ["BOOT", "HIP", "PEEL"]
+
+  // A peel is part of a plant, so a note about plants can't be the only one with a cross.
+  crossed = verdicts(tab).map(it => it == "Disagrees")
+  sentences = tab.texts(css(".note p"))
+  expect any i, sentence in sentences { crossed[i] and not sentence.contains("a plant") }
+}
