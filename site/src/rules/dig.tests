@@ -73,8 +73,10 @@ test "a collection is the same each time, and differs from the next" {
 
 // All that a link or a saved game relies on. Saved swaps count plinths in the start, and saved
 // hints count joints in the originals, so the order of both matters.
+fn skeletons_of(found: Puzzle) -> Text { "{row(found.start)} / {row(found.originals)}" }
+
 fn written_out(found: Puzzle) -> Text {
-  "{row(found.start)} / {row(found.originals)} / {found.notes.map(note => brief(note)).join(", ")}"
+  "{skeletons_of(found)} / {found.notes.map(note => brief(note)).join(", ")}"
 }
 
 fn row(mounts: [Mount]) -> Text {
@@ -97,9 +99,18 @@ expect written_out(Collection { wing: :cabinet, number: 1 }.dig())
   == "cl-u-b cr-o-ck d-a-wn / d-u-ck cl-o-wn cr-a-b / "
     + "head cr with middle a, head cr is edible, head d is animal"
 
-// These are digests of the puzzles that have been published. If one no longer matches, then links
+// These are digests of the skeletons that have been published. If one no longer matches, then links
 // and saved games open other puzzles, so only replace it if that's what you mean to do.
-table published_digest(wing: Wing) -> Str {
+table skeletons_digest(wing: Wing) -> Str {
+  :cabinet => "a0965d52bbe40733"
+  :gallery => "49004044ef696585"
+  :hall    => "0bdb651784522629"
+  :rotunda => "886e547d2caacc52"
+  :vaults  => "bd4590680888093f"
+}
+
+// These take in the notes too. A change to a trait rewrites some notes, which spoils no saved game.
+table puzzles_digest(wing: Wing) -> Str {
   :cabinet => "5598630028617cb5"
   :gallery => "a95a39b5f73281e7"
   :hall    => "7baf9046e6ed9bff"
@@ -107,9 +118,12 @@ table published_digest(wing: Wing) -> Str {
   :vaults  => "294316fdeb23f5f3"
 }
 
+fn digest(lines: [Text]) -> Text { codec.hex(sha256.sha256(lines.join("\n"))[..8]) }
+
 test "every numbered collection is still the puzzle that was published" {
   set_time_limit(5m)
   wing = each(Wing.cabinet, :gallery, :hall, :rotunda, :vaults)
-  lines = List.filled_by(500, i => written_out(Collection { wing, number: Number(i + 1) }.dig()))
-  expect codec.hex(sha256.sha256(lines.join("\n"))[..8]) == published_digest(wing)
+  puzzles = List.filled_by(500, i => Collection { wing, number: Number(i + 1) }.dig())
+  expect digest(puzzles.map(found => skeletons_of(found))) == skeletons_digest(wing)
+  expect digest(puzzles.map(found => written_out(found))) == puzzles_digest(wing)
 }
