@@ -33,6 +33,8 @@ pub fn Mount.is_word(self) -> Bool { catalog.is_word(@spelling()) }
 
 pub fn Mount.traits(self) -> List<catalog.Trait> { catalog.traits_of(@spelling()) }
 
+pub fn Mount.is_showpiece(self) -> Bool { catalog.is_showpiece(@spelling()) }
+
 pub fn Mount.shares_a_bone(self, other: Mount) -> Bool {
   @head == other.head or @middle == other.middle or @tail == other.tail
 }

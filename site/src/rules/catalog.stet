@@ -22,12 +22,18 @@ pub table Trait | label: Str  | phrase: Str {
 
 const word_file: Str = embed "data/words.txt"
 const trait_file: Str = embed "data/traits.txt"
+const showpiece_file: Str = embed "data/showpieces.txt"
 const entries: Map<Text, List<Trait>> = read_entries()
+const showpieces: Set<Text> = Set.of(showpiece_file.words().list().map(word => "{word}"))
 
 pub fn is_word(spelling: Str) -> Bool { entries.has(spelling) }
 
 // Something that isn't a word has no traits.
 pub fn traits_of(spelling: Str) -> List<Trait> { entries.get(spelling) else [] }
+
+// Whether a word makes a good exhibit, as GOAT does and THUS doesn't. The search for a collection
+// goes by this and not by traits, so that a trait can be corrected without moving any bones.
+pub fn is_showpiece(spelling: Str) -> Bool { showpieces.has(spelling) }
 
 fn read_entries() -> Map<Text, List<Trait>> {
   var found = Map<Text, List<Trait>>()

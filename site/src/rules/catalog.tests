@@ -7,6 +7,12 @@ expect traits_of("pear") == [:edible, :plant]
 expect traits_of("bat") == [:animal, :flier, :tool]
 expect traits_of("thus").is_empty() and traits_of("zoat").is_empty()
 
+expect is_showpiece("goat") and not is_showpiece("thus") and not is_showpiece("zoat")
+
+test "every showpiece has something for its placard to say" {
+  for word in showpieces { expect not traits_of(word).is_empty() }
+}
+
 expect labeled_words("a: x y\n\nb: z\n") == [("a", "x"), ("a", "y"), ("b", "z")]
 
 test "every word is in lower case, and long enough for three chunks" {

@@ -8,7 +8,7 @@ import ./puzzle { Puzzle, best_start }
 import ./specimens
 
 // `groupings` is the fewest ways that a collection's bones may make words, before any notes.
-// `plain_words` is how many of the starting words may be ones that have no traits, such as THUS.
+// `plain_words` is how many of the starting words may be ones that aren't showpieces, such as THUS.
 pub table Wing | title: Str       | skeletons: Int | groupings: Int | plain_words: Int {
   cabinet      | "The Cabinet"    | 3              | 4              | 0
   gallery      | "The Gallery"    | 4              | 10             | 0
@@ -73,7 +73,7 @@ fn search(wing: Wing, edit rng: Rng) -> List<Mount>? {
 fn suits(wing: Wing, originals: [Mount], found: [List<Mount>]) -> Bool {
   if originals.size < wing.skeletons or found.size < wing.groupings { return false }
   start = best_start(found, originals) else return false
-  start.count(mount => mount.traits().is_empty()) <= wing.plain_words
+  start.count(mount => not mount.is_showpiece()) <= wing.plain_words
     and not bones.Role.all.any(role => is_only_wrong_in(role, start, originals))
 }
 

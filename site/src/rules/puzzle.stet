@@ -48,7 +48,7 @@ pub fn Puzzle.of(originals: [Mount], edit rng: Rng) -> Puzzle? {
 }
 
 // Of the groupings in which no skeleton is right, the one that makes the best exhibition. Its words
-// are things that the catalog knows about, and few of them are nearly right.
+// are showpieces, and few of them are nearly right.
 pub fn best_start(groupings: [List<Mount>], originals: [Mount]) -> List<Mount>? {
   claim if result is some(start) {
     groupings.has(start) and start.all(mount => not originals.has(mount))
@@ -62,7 +62,7 @@ pub fn best_start(groupings: [List<Mount>], originals: [Mount]) -> List<Mount>? 
 }
 
 fn drawbacks(mount: Mount, originals: [Mount]) -> Int {
-  obscurity = if mount.traits().is_empty() { 2 } else { 0 }
+  obscurity = if mount.is_showpiece() { 0 } else { 2 }
   obscurity + originals.count(original => is_one_bone_off(mount, original))
 }
 
