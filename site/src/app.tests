@@ -6,7 +6,7 @@ with test_tabs
 test "the museum opens on three respectable words, and notes that disagree with them" {
   tab = open_tab("/")
   expect words(tab) == ["CLUB", "CROCK", "DAWN"]
-  expect tab.texts(css(".placard small")) == ["tool", "container", "sky"]
+  expect tab.texts(css(".placard small")) == ["tool · building", "container", "sky"]
   expect tab.texts(css(".bone .tag")) == ["CL", "U", "B", "CR", "O", "CK", "D", "A", "WN"]
   expect tab.texts(css(".note p")) == [
     "The head CR and the middle A were found together.",

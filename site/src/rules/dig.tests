@@ -111,11 +111,11 @@ table skeletons_digest(wing: Wing) -> Str {
 
 // These take in the notes too. A change to a trait rewrites some notes, which spoils no saved game.
 table puzzles_digest(wing: Wing) -> Str {
-  :cabinet => "5598630028617cb5"
-  :gallery => "a95a39b5f73281e7"
-  :hall    => "7baf9046e6ed9bff"
-  :rotunda => "f0d0de064ef28b8b"
-  :vaults  => "294316fdeb23f5f3"
+  :cabinet => "96a6eeb8a76e99f1"
+  :gallery => "4d9798e955b39e60"
+  :hall    => "16ba9410b243c7eb"
+  :rotunda => "d7c10dd4fa484cbd"
+  :vaults  => "5073dd323e348755"
 }
 
 fn digest(lines: [Text]) -> Text { codec.hex(sha256.sha256(lines.join("\n"))[..8]) }

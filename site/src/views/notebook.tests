@@ -1,4 +1,4 @@
-import test_tabs { css, open_tab }
+import test_tabs { BrowserTab, css, open_tab }
 import ../helpers { advice, swap, verdicts, words }
 import ../reader { answer_on, mounts_on, notes_on, open_collection, solve }
 import ../rules/catalog { Trait }
@@ -6,24 +6,33 @@ import ../rules/dig { Collection, Wing }
 
 with test_tabs
 
+// The notes that have a tick, counting from 1.
+fn ticked(tab: BrowserTab) -> List<Int> {
+  marks = verdicts(tab)
+  List.filled_by(marks.size, i => i + 1).filter(place => marks[place - 1] == "Agrees")
+}
+
 test "the notes about one of the finds, and about bones that were apart, are read and checked" {
   tab = open_tab("/?wing=gallery&number=5")
   expect words(tab) == ["CLUB", "SONG", "RAM", "TICK"]
   expect tab.texts(css(".note p")) == [
     "At least one of the finds was something edible.",
-    "The tail B belonged to something that holds things.",
-    "The head R and the middle O came from different creatures.",
+    "The middle A and the tail CK came from different creatures.",
+    "The head CL and the tail M were found together.",
     "At least one of the finds was something you could wear.",
+    "The tail NG belonged to something you could wear.",
+    "The head S belonged to something you could wear.",
   ]
-  expect verdicts(tab) == ["Disagrees", "Disagrees", "Agrees", "Disagrees"]
+  expect ticked(tab) == [2]
 
-  swap(tab, "head CL", "head T")
-  expect words(tab) == ["TUB", "SONG", "RAM", "CLICK"]
-  expect verdicts(tab) == ["Disagrees", "Agrees", "Agrees", "Disagrees"]
+  swap(tab, "head CL", "head R")
+  expect words(tab) == ["RUB", "SONG", "CLAM", "TICK"] and ticked(tab) == [1, 2, 3]
 
-  swap(tab, "middle O", "middle A")
-  expect words(tab) == ["TUB", "SANG", "ROM", "CLICK"]
-  expect verdicts(tab) == ["Disagrees", "Agrees", "Disagrees", "Disagrees"]
+  swap(tab, "tail NG", "tail CK")
+  expect words(tab) == ["RUB", "SOCK", "CLAM", "TING"] and ticked(tab) == [1, 2, 3, 4, 6]
+
+  swap(tab, "middle A", "middle O")
+  expect words(tab) == ["RUB", "SACK", "CLOM", "TING"] and ticked(tab) == [3]
   expect advice(tab) == "1 skeleton isn't a word in the catalog."
 }
 
