@@ -36,6 +36,15 @@ test "a swap doesn't erase a win that another tab saved at the same moment" {
   expect words(tab) == ["DUCK", "CRAB", "CLOWN"]
 }
 
+test "a hint in a tab that missed a save doesn't erase that game" {
+  tab = open_tab("/")
+  tab.store(:local, "the-wrong-head", saved_win, is_heard: false)
+  tab.click("Hint")
+  tab.reload()
+  expect words(tab) == ["DUCK", "CRAB", "CLOWN"]
+  expect tab.texts(css(".telegram p")) == ["The middle U and the tail CK were found together."]
+}
+
 // The weights say how often the wandering player takes each step.
 table Step | weight: F64 {
   mend     | 8.0
