@@ -45,6 +45,37 @@ test "a hint in a tab that missed a save doesn't erase that game" {
   expect tab.texts(css(".telegram p")) == ["The middle U and the tail CK were found together."]
 }
 
+type Move = swap | winning_swap | undo | start_over | hint | play_again
+
+test "no move in a tab that's behind changes the saved game, and the tab catches up" {
+  move = Move.all[each(0..Move.all.size)]
+  ahead = open_tab("/", browser: "other")
+  helpers.swap(ahead, "tail B", "tail WN")
+  ahead.click("Hint")
+  newest = ahead.stored(:local, "the-wrong-head")
+
+  behind = open_tab("/")
+  helpers.swap(behind, "head CL", "head D")
+  helpers.swap(behind, "middle O", "middle A")
+  if move == :play_again { helpers.swap(behind, "tail B", "tail CK") }
+  behind.store(:local, "the-wrong-head", newest, is_heard: false)
+  match move {
+    :swap => helpers.swap(behind, "head CR", "head D")
+    :winning_swap => helpers.swap(behind, "tail B", "tail CK")
+    :undo => behind.click("Undo")
+    :start_over => behind.click("Start over")
+    :hint => behind.click("Hint")
+    :play_again => behind.click("Play again")
+  }
+
+  expect behind.stored(:local, "the-wrong-head") == newest
+  expect words(behind) == ["CLUWN", "CROCK", "DAB"] and notes_on(behind) == notes_on(ahead)
+
+  // Now that it has caught up, its moves count again.
+  behind.click("Undo")
+  expect words(behind) == ["CLUB", "CROCK", "DAWN"]
+}
+
 // The weights say how often the wandering player takes each step.
 table Step | weight: F64 {
   mend     | 8.0
