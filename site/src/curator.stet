@@ -62,13 +62,14 @@ pub fn ask_for_hint() {
   save(Progress { ..@progress, hints: @progress.hints + [position] })
 }
 
+// A tab that has missed another's save in this room loses its own move, and shows the newer game.
 fn save(after: Progress) {
-  open = @collection
+  (open, seen) = (@collection, @progress)
   played = Game(@puzzle, after)
   on_show = creatures_in(played)
   @store.change(it => {
-    it.write(open, after)
-    if played.is_solved() {
+    is_written = it.write(open, seen, after)
+    if is_written and played.is_solved() {
       it.mark_restored(open)
       it.adopt(on_show)
     }

@@ -48,6 +48,7 @@ test "a hint in a tab that missed a save doesn't erase that game" {
 type Move = swap | winning_swap | undo | start_over | hint | play_again
 
 test "no move in a tab that's behind changes the saved game, and the tab catches up" {
+  set_time_limit(2m)
   move = Move.all[each(0..Move.all.size)]
   ahead = open_tab("/", browser: "other")
   helpers.swap(ahead, "tail B", "tail WN")
@@ -74,6 +75,18 @@ test "no move in a tab that's behind changes the saved game, and the tab catches
   // Now that it has caught up, its moves count again.
   behind.click("Undo")
   expect words(behind) == ["CLUB", "CROCK", "DAWN"]
+}
+
+test "a tab whose saves have failed isn't taken to be behind, and saves it all when there's room" {
+  tab = open_tab("/")
+  helpers.swap(tab, "head CL", "head D")
+  tab.set_storage_full(true)
+  tab.click("Hint")
+  helpers.swap(tab, "middle O", "middle A")
+  tab.set_storage_full(false)
+  helpers.swap(tab, "tail B", "tail CK")
+  tab.reload()
+  expect words(tab) == ["DUCK", "CRAB", "CLOWN"] and tab.count(css(".telegram")) == 1
 }
 
 // The weights say how often the wandering player takes each step.

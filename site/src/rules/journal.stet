@@ -48,17 +48,32 @@ pub fn Journal.latest(self) -> Collection {
   @entries.last()?.collection else Collection { wing: :cabinet, number: 1 }
 }
 
-// Replaces the collection's entry, and moves it to the end.
-pub fn Journal.write(edit self, collection: Collection, take progress: Progress) {
-  claim @progress_in(collection) == progress and @latest() == collection
+// Replaces the collection's entry, and moves it to the end. `seen` is the progress that the player
+// was looking at, and if another tab has played on since then, this returns false.
+pub fn Journal.write(
+  edit self,
+  collection: Collection,
+  seen: Progress,
+  take progress: Progress,
+) -> Bool {
+  // Nobody replaces a game that they haven't seen, and nobody who has seen it is refused.
+  claim result == (old @progress_in(collection) == seen)
+  claim if result {
+    @progress_in(collection) == progress and @latest() == collection
+  } else {
+    identical(self, old self)
+  }
+
   claim every other: Collection {
     other == collection or @progress_in(other) == old @progress_in(other)
   }
 
   claim @restored == old @restored and @creatures == old @creatures
 
+  if @progress_in(collection) != seen { return false }
   @entries.retain(entry => entry.collection != collection)
   @entries.push(Entry { collection, progress })
+  true
 }
 
 // A collection stays restored, even if it's played again.

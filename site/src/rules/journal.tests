@@ -6,9 +6,10 @@ fn gallery(number: Number) -> Collection { Collection { wing: :gallery, number }
 test "each collection has its own progress, and the last one written is the latest" {
   var journal = Journal()
   swapped = Progress { swaps: [Swap { role: :tail, from: 0, to: 1 }] }
-  journal.write(gallery(2), Progress { hints: [1] })
-  journal.write(gallery(1), Progress { hints: [2] })
-  journal.write(gallery(2), swapped)
+  expect journal.write(gallery(2), Progress {}, Progress { hints: [1] })
+  expect journal.write(gallery(1), Progress {}, Progress { hints: [2] })
+  expect journal.write(gallery(2), Progress { hints: [1] }, swapped)
+  expect not journal.write(gallery(1), Progress {}, swapped)
   expect journal.progress_in(gallery(2)) == swapped and journal.latest() == gallery(2)
   expect journal.progress_in(gallery(1)).hints == [2]
   expect journal.progress_in(Collection { wing: :hall, number: 2 }) == Progress {}
