@@ -20,7 +20,8 @@ museum's catalog and every note has its tick. The words may stand in any order.
 - **Catalog** lists every word that the bones can spell, and **Hint** names two bones that belong
   together. A win with no hints in the fewest swaps is flawless. A swap that's undone isn't counted.
 - There are five wings of 500 collections, with three to six skeletons each. The address names the
-  collection, so a friend who follows your link gets the same puzzle.
+  collection, so a friend who follows your link gets the same puzzle. About half of the Vaults'
+  collections repeat an earlier one's words, and so do a few elsewhere.
 - A creature's body shows its word's traits, so that a PEAR is green, with a cherry because it's
   edible and a shoot because it's a plant. The shapes of the bones are no clue.
 - Your progress, and a menagerie of the creatures that you've restored, are kept in the browser.
@@ -36,8 +37,8 @@ been tampered with. The claims are in site/src/rules, mostly on `Puzzle`, `Game`
 - The exhibits start as built-in words with the originals' bones, and not one of them is right.
 - Every note and every hint is true of the originals. A note that names a bone is about the one
   skeleton that has that bone.
-- Only one grouping of the bones into built-in words fits the notes. Notes stop being added then,
-  and each rules out a grouping that fitted the notes before it.
+- Going by the catalog's words and traits, only one grouping of the bones fits the notes. Notes stop
+  being added then, and each rules out a grouping that fitted the notes before it.
 - The skeletons are the start with your swaps made in order, and the count is of the swaps that were
   made. One that's impossible, or that comes after the win, is skipped and isn't counted.
 - Until you've won, Undo takes back just the last swap that was made, and keeps the hints.
@@ -46,9 +47,10 @@ been tampered with. The claims are in site/src/rules, mostly on `Puzzle`, `Game`
   run out before you've won, the notebook already joins two bones that are still apart.
 - The catalog's list for a head has each word that it makes with the collection's bones, once, and
   has nothing else.
-- Saving one collection's progress leaves the others' alone. No change to the journal forgets a
-  restored collection, changes or removes a creature, or adds either of them twice. The next
-  collection is the first one onward in its wing that hasn't been restored.
+- Saving one collection's progress leaves the others' alone. A move is refused just when the saved
+  game is no longer the one that you were looking at, because another tab has played on.
+- No move forgets a restored collection, replaces or removes a creature, or adds either one twice.
+- The next collection is the first one onward in its wing that hasn't been restored.
 
 ### Where the proofs stop
 
@@ -59,14 +61,15 @@ been tampered with. The claims are in site/src/rules, mostly on `Puzzle`, `Game`
 - They cover the rules' functions. That the page calls the right one and draws its answer is only
   tested, and that includes restoring a collection only on a win.
 - A creature is known by its three chunks. That no word can be chunked in two ways is only tested.
-- A saved journal that was edited by hand may already list something twice, and it's shown as it is.
+- They begin once the save has been read. If any of it is damaged, the museum opens empty without
+  saying why. A save that was edited to list something twice is shown as it is.
 
 ### Only tested
 
 site/src/rules/model.tests is a plain model of the game, which calls none of the program's
 functions. These are tried for all 2,500 collections:
 
-- A puzzle is found, and it's the same one as before, down to the order of its plinths and notes.
+- A puzzle is found, and it's the one that was recorded, down to the order of its plinths and notes.
 - By the model's meaning of the notes, they leave just the originals.
 - The fewest swaps are those that a search of every position finds.
 - The bones can't spell anything on a short list of rude words.
@@ -79,22 +82,30 @@ And these are tried on samples, except where it says "every":
 - Every word that can be an original wears the costume of each of its traits. Each plinth and each
   pen draws its own creature.
 - Following the hints solves a puzzle, and a game that was saved earlier opens as it was left.
+- A tab whose move is refused shows the newer game.
+- Words of one family, such as bark, peel and rind, share their trait.
 - Dragging, touch, keys, saving and a phone's width.
 
 ### Neither
 
 The catalog's 3,900 or so words and their traits were written by hand, and no test can tell that a
-pear really is edible, or that its drawing looks like a cherry. The catalog lacks some real words,
-which count as wrong, and the placard then says "not in the catalog".
+pear really is edible, or that its drawing looks like a cherry. If you know a word or a sense that
+the catalog lacks, you may find a second answer, which is refused. The placard shows what the
+catalog knows of each word, or says "not in the catalog". The bones can also spell rude words that
+the short list lacks.
 
 A browser has no lock on its storage, so if two tabs save within a few milliseconds, one tab's move
 can be lost.
 
 ### Changing the puzzles
 
-The lists in site/src/rules/data, the table of wings and the search all decide which puzzle has
-which number. After a change to those, old links and unfinished games could refer to other puzzles.
-So site/src/rules/dig.tests keeps a digest of each wing, and fails if any puzzle has changed.
+A change to site/src/rules/data/traits.txt rewrites some notes, but moves no bones, so it's safe for
+links and saved games. The other lists there, the table of wings and the search all decide which
+skeletons have which number. After a change to those, old links and unfinished games could refer to
+other puzzles. So site/src/rules/dig.tests keeps two digests of each wing, one with the notes and
+one without, and fails if either has changed.
+
+REVIEWS.md has the questions that are open for the owner.
 
 ## The code
 
