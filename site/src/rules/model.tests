@@ -104,3 +104,14 @@ pub fn spellable(mounts: [Mount]) -> List<Mount> {
 
   found.sorted_by(mount => ("{mount.head}", word(mount)))
 }
+
+// Whatever a placard could read, whether or not it's a word.
+pub fn spellings(mounts: [Mount]) -> List<Text> {
+  (heads, middles, tails) = (column(mounts, :head), column(mounts, :middle), column(mounts, :tail))
+  heads.flat_map(head => middles.flat_map(middle => tails.map(tail => head + middle + tail)))
+}
+
+// Rude words are written in ROT13, in the tests as in the game's list.
+pub fn rot13(text: Str) -> Text {
+  text.bytes.map(letter => if letter < 'n' { letter + 13 } else { letter - 13 }).utf8_lossy()
+}
