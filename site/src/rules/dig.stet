@@ -57,7 +57,7 @@ fn search(wing: Wing, edit rng: Rng) -> List<Mount>? {
     if tried.size == wing.skeletons { _ = tried.remove(rng.below(tried.size)) }
     spare = pool.filter(specimen => not tried.any(mount => mount.shares_a_bone(specimen)))
     tried.push(try rng.choice(spare))
-    if manners.can_spell_something_rude(tried) { continue }
+    if manners.is_avoided(tried) { continue }
 
     found = all_groupings(tried)
     if suits(wing, tried, found) { return tried }

@@ -1,15 +1,25 @@
 // Keeps slurs and swearing off the plinths, where any three bones can end up side by side.
 import ./bones { Mount }
 
-// The list is in ROT13, so that nobody has to read it.
+// The lists are in ROT13, so that nobody has to read them.
 const unprintable_file: Str = embed "data/unprintable.txt"
-const unprintable: Set<Text> = Set.of(unprintable_file.words().list().map(word => rot13(word)))
+const avoided_file: Str = embed "data/avoided.txt"
+const unprintable: Set<Text> = read_list(unprintable_file)
+const avoided: Set<Text> = read_list(avoided_file)
 
-pub fn can_spell_something_rude(mounts: [Mount]) -> Bool {
+pub fn can_spell_something_rude(mounts: [Mount]) -> Bool { can_spell_any(mounts, unprintable) }
+
+// The search steers around just some of the rude words. Adding to those would change its course,
+// and so put other puzzles in rooms that have nothing wrong with them.
+pub fn is_avoided(mounts: [Mount]) -> Bool { can_spell_any(mounts, avoided) }
+
+fn can_spell_any(mounts: [Mount], words: Set<Text>) -> Bool {
   mounts.any(first => mounts.any(second => mounts.any(third => {
-    unprintable.has("{first.head}{second.middle}{third.tail}")
+    words.has("{first.head}{second.middle}{third.tail}")
   })))
 }
+
+fn read_list(file: Str) -> Set<Text> { Set.of(file.words().list().map(word => rot13(word))) }
 
 fn rot13(word: Str) -> Text {
   word.bytes.map(letter => (letter - 'a' + 13) % 26 + 'a').utf8_lossy()

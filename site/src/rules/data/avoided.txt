@@ -1,0 +1,4 @@
+anmv avt avttn avttne avttre cbba cbbs cbea chffl cnagl cnxv crei crpxre cvff encr fcnm fcvp fcvpx
+frk fung funt fuvg fyhg fynt gbffre gheq gjng gvg gvgf gvggl jbc jbt jnax jnaxre juber jvyyl obbo
+ohttre ovgpu pbba pbpx penc phag phz puvax qlxr qnexl qnexrl qvpx qvyqb shpx shpxre shx snaal snt
+snttbg snttrg tbbx tvzc ubaxl ubeal ubzb wnc wrj wvmm xvxr
