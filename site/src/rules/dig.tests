@@ -61,7 +61,7 @@ test "every collection in the museum can be dug up, and suits its wing" {
     expect not found.start.any(
       it => found.originals.any(other => other.spelling() == it.spelling())
     )
-    expect not manners.can_spell_something_rude(found.originals)
+    expect not model.can_be_rude(found.start)
   }
 }
 
@@ -126,4 +126,28 @@ test "every numbered collection is still the puzzle that was published" {
   puzzles = List.filled_by(500, i => Collection { wing, number: Number(i + 1) }.dig())
   expect digest(puzzles.map(found => skeletons_of(found))) == skeletons_digest(wing)
   expect digest(puzzles.map(found => written_out(found))) == puzzles_digest(wing)
+}
+
+// These were taken before any puzzle was replaced, of just the rooms that had neither fault.
+table sound_rooms_digest(wing: Wing) -> Str {
+  :cabinet => "ddeb87c54f8362dd"
+  :gallery => "9d4ce81a1c75da94"
+  :hall    => "fd4c00da98ca86b4"
+  :rotunda => "c9c042e82330aff0"
+  :vaults  => "498353bfafc9647d"
+}
+
+test "a room that could spell nothing rude, and repeated no other, has its first puzzle" {
+  set_time_limit(5m)
+  wing = each(Wing.cabinet, :gallery, :hall, :rotunda, :vaults)
+  var earlier = Set<List<Text>>(), sound = List<Text>()
+  for number in 1..=collections_per_wing {
+    found = Collection { wing, number }.dig()
+    answer = found.originals.map(mount => model.word(mount)).sorted()
+    is_faulty = model.can_be_rude(found.originals) or earlier.has(answer)
+    earlier.add(answer)
+    if not is_faulty { sound.push("{number}: {written_out(found)}") }
+  }
+
+  expect digest(sound) == sound_rooms_digest(wing)
 }

@@ -2,6 +2,7 @@
 // from those, so nothing that's been saved can lose a bone or invent one.
 import json { Json }
 import ./bones { Mount, Swap, is_regrouping, is_same_grouping, swapped }
+import ./manners
 import ./notes { Note, fits }
 import ./puzzle { Puzzle }
 
@@ -17,6 +18,8 @@ pub type Game {
 }
   // Every chunk is used exactly once, and keeps its role.
   claim is_regrouping(@mounts, @puzzle.originals)
+  // Whatever has been swapped, no placard reads as a word on the rude list.
+  claim every mount in @mounts { not manners.is_rude(mount) }
   claim every hint in @hints { hint.is_true_of(@puzzle.originals) }
 
 // Replays the swaps, apart from any that are impossible or come after the puzzle was solved.

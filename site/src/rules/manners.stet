@@ -7,6 +7,8 @@ const avoided_file: Str = embed "data/avoided.txt"
 const unprintable: Set<Text> = read_list(unprintable_file)
 const avoided: Set<Text> = read_list(avoided_file)
 
+pub spec fn is_rude(mount: Mount) -> Bool { unprintable.has(mount.spelling()) }
+
 pub fn can_spell_something_rude(mounts: [Mount]) -> Bool { can_spell_any(mounts, unprintable) }
 
 // The search steers around just some of the rude words. Adding to those would change its course,

@@ -6,6 +6,8 @@ import ./notes { Note }
 
 const word_file: Str = embed "data/words.txt"
 const trait_file: Str = embed "data/traits.txt"
+const rude_file: Str = embed "data/unprintable.txt"
+const rude_words: Set<Text> = Set.of(rude_file.words().list().map(word => rot13(word)))
 pub const known_words: Set<Text> = Set.of(word_file.words().list().map(word => "{word}"))
 
 // Each fact reads like "edible: pear".
@@ -115,3 +117,5 @@ pub fn spellings(mounts: [Mount]) -> List<Text> {
 pub fn rot13(text: Str) -> Text {
   text.bytes.map(letter => if letter < 'n' { letter + 13 } else { letter - 13 }).utf8_lossy()
 }
+
+pub fn can_be_rude(mounts: [Mount]) -> Bool { spellings(mounts).any(it => rude_words.has(it)) }
