@@ -1,5 +1,5 @@
 import random
-import test_tabs { BrowserTab, css, open_tab }
+import test_tabs { BrowserTab, css, open_blank_tab, open_tab }
 import ./helpers { verdicts, words }
 import ./reader { labels_of, mounts_on, notes_on, open_collection }
 import ./rules/bones { Mount, Role }
@@ -23,6 +23,26 @@ test "a game that the first version saved opens as it was left" {
   expect tab.texts(css(".telegram p")) == ["The middle U and the tail CK were found together."]
   tab.click("Menagerie")
   expect tab.texts(css("dialog small")) == ["Duckoceratops edulis"]
+}
+
+// Two swaps and a hint in Gallery 161, as they were saved before its puzzle was replaced.
+const saved_in_old_puzzle = `{"entries":[{"collection":{"wing":"gallery","number":161},"progress":`
+  + `{"swaps":[{"role":"middle","from":2,"to":0},{"role":"tail","from":2,"to":3}],"hints":[0]}}],`
+  + `"restored":[],"creatures":[]}`
+
+test "a room whose puzzle was replaced opens at its new start, and is then saved like any other" {
+  tab = open_blank_tab()
+  tab.store(:local, "the-wrong-head", saved_in_old_puzzle)
+  tab.visit("/")
+  expect tab.address() == "/?wing=gallery&number=161"
+  expect words(tab) == ["HILL", "BUN", "LAP", "PAIL"]
+  expect tab.count(css(".telegram")) == 0 and tab.is_disabled("Undo")
+
+  helpers.swap(tab, "head H", "head P")
+  tab.reload()
+  expect words(tab) == ["PILL", "BUN", "LAP", "HAIL"] and tab.count(css(".telegram")) == 0
+  tab.click("Undo")
+  expect words(tab) == ["HILL", "BUN", "LAP", "PAIL"] and tab.is_disabled("Undo")
 }
 
 test "a swap doesn't erase a win that another tab saved at the same moment" {

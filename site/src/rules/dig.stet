@@ -5,6 +5,7 @@ import ./bones { Mount }
 import ./groupings { all_groupings }
 import ./manners
 import ./puzzle { Puzzle, best_start }
+import ./replacements
 import ./specimens
 
 // `groupings` is the fewest ways that a collection's bones may make words, before any notes.
@@ -41,10 +42,18 @@ const steps_per_attempt = 150
 
 // A collection has the same puzzle for everyone, so that a link to it can be shared.
 pub fn Collection.dig(self) -> Puzzle {
-  var rng = random.stream(seed, Int(@wing) * collections_per_wing + @number)
+  var rng = @rng()
+  originals = replacements.originals_for(self) else find(@wing, edit rng)
+  Puzzle.of(originals, edit rng) else panic("these originals make no puzzle")
+}
+
+fn Collection.rng(self) -> Rng {
+  random.stream(seed, Int(@wing) * collections_per_wing + @number)
+}
+
+fn find(wing: Wing, edit rng: Rng) -> List<Mount> {
   loop {
-    originals = search(@wing, edit rng) else continue
-    if Puzzle.of(originals, edit rng) is some(found) { return found }
+    if search(wing, edit rng) is some(originals) { return originals }
   }
 }
 

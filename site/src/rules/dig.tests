@@ -128,6 +128,15 @@ test "every numbered collection is still the puzzle that was published" {
   expect digest(puzzles.map(found => written_out(found))) == puzzles_digest(wing)
 }
 
+// What the room had before any puzzle was replaced.
+fn first_originals(room: Collection) -> List<Mount> {
+  var rng = room.rng()
+  find(room.wing, edit rng)
+}
+
+// The words, whatever their order.
+fn answer(originals: [Mount]) -> List<Text> { originals.map(mount => model.word(mount)).sorted() }
+
 // These were taken before any puzzle was replaced, of just the rooms that had neither fault.
 table sound_rooms_digest(wing: Wing) -> Str {
   :cabinet => "ddeb87c54f8362dd"
@@ -142,12 +151,33 @@ test "a room that could spell nothing rude, and repeated no other, has its first
   wing = each(Wing.cabinet, :gallery, :hall, :rotunda, :vaults)
   var earlier = Set<List<Text>>(), sound = List<Text>()
   for number in 1..=collections_per_wing {
-    found = Collection { wing, number }.dig()
-    answer = found.originals.map(mount => model.word(mount)).sorted()
-    is_faulty = model.can_be_rude(found.originals) or earlier.has(answer)
-    earlier.add(answer)
-    if not is_faulty { sound.push("{number}: {written_out(found)}") }
+    room = Collection { wing, number }
+    first = first_originals(room)
+    is_faulty = model.can_be_rude(first) or earlier.has(answer(first))
+    earlier.add(answer(first))
+    if not is_faulty { sound.push("{number}: {written_out(room.dig())}") }
   }
 
   expect digest(sound) == sound_rooms_digest(wing)
+}
+
+// Proposes a line of data/replacements.txt for each room of the wing that needs one. It's a tool to
+// run by hand, as README.md says, and the tests above judge what it proposes.
+fn lines_to_add(wing: Wing) -> List<Text> {
+  rooms = List.filled_by(collections_per_wing, i => Collection { wing, number: Number(i + 1) })
+  present = rooms.map(room => replacements.originals_for(room) else first_originals(room))
+  var taken = Set.of(present.map(originals => answer(originals)))
+  var lines = List<Text>(), rng = random.new(Int(wing))
+  for i, room in rooms {
+    if not model.can_be_rude(present[i]) { continue }
+    var proposed = copy present[i]
+    while model.can_be_rude(proposed) or taken.has(answer(proposed)) {
+      proposed = find(wing, edit rng)
+    }
+
+    taken.add(answer(proposed))
+    lines.push("{wing.name} {room.number}: {row(proposed)}")
+  }
+
+  lines
 }

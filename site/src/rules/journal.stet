@@ -1,10 +1,19 @@
 // All that the browser remembers about the curator's work.
 import json { Json }
+import ./bones { Mount }
 import ./creature { Creature }
 import ./dig { Collection, Number, Wing }
 import ./game { Progress }
+import ./replacements
 
-data Entry { collection: Collection, progress: Progress = Progress {} }
+// `replacement` is the originals that the game was played with, or none for the room's first
+// puzzle.
+data Entry {
+  collection: Collection,
+  progress: Progress = Progress {},
+  replacement: List<Mount>? = none,
+}
+
 Entry is Json
 
 pub type Journal {
@@ -40,7 +49,25 @@ pub fn Journal.new() -> Journal {
 }
 
 pub fn Journal.progress_in(self, collection: Collection) -> Progress {
-  @entries.first_where(entry => entry.collection == collection)?.progress else Progress {}
+  // Moves that were made in one puzzle never turn up in another.
+  claim result == Progress {} or @entries.has(Entry {
+    collection,
+    progress: result,
+    replacement: replacements.originals_for(collection),
+  })
+
+  // A room that still has its first puzzle opens as it was left, in a save of any age.
+  claim if replacements.originals_for(collection) is none
+      and @entries.first_where(entry => entry.collection == collection) is some(saved) {
+    saved.replacement is not none or result == saved.progress
+  }
+
+  entry = @entries.first_where(it => it.collection == collection) else return Progress {}
+  if entry.replacement == replacements.originals_for(collection) {
+    entry.progress
+  } else {
+    Progress {}
+  }
 }
 
 // The collection that was worked on last.
@@ -72,7 +99,7 @@ pub fn Journal.write(
 
   if @progress_in(collection) != seen { return false }
   @entries.retain(entry => entry.collection != collection)
-  @entries.push(Entry { collection, progress })
+  @entries.push(Entry { collection, progress, replacement: replacements.originals_for(collection) })
   true
 }
 

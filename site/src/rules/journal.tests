@@ -35,3 +35,11 @@ test "a word that's restored again with other bones' shapes keeps its first crea
   journal.adopt([other_goat, pig, pig])
   expect other_goat != goat and journal.creatures == [goat, bear, pig]
 }
+
+test "a game is forgotten if it was played with other originals than the room has now" {
+  (room, played) = (gallery(161), Progress { hints: [0] })
+  now = replacements.originals_for(room) else panic("Gallery 161 was replaced")
+  replacement = each(none, some(now.reversed()), some(now))
+  journal = Journal { entries: [Entry { collection: room, progress: played, replacement }] }
+  expect journal.progress_in(room) == if replacement == now { played } else { Progress {} }
+}
