@@ -53,6 +53,7 @@ test "in every collection, the model's notes narrow the groupings down to the or
 test "every collection in the museum can be dug up, and suits its wing" {
   set_time_limit(5m)
   wing = each(Wing.cabinet, :gallery, :hall, :rotunda, :vaults)
+  pool = if wing == :vaults { specimens.long } else { specimens.short }
   for number in 1..=collections_per_wing {
     found = Collection { wing, number }.dig()
     expect found.originals.size == wing.skeletons
@@ -62,6 +63,11 @@ test "every collection in the museum can be dug up, and suits its wing" {
       it => found.originals.any(other => other.spelling() == it.spelling())
     )
     expect not model.can_be_rude(found.start)
+
+    // A replacement is listed and not searched for, so nothing else holds it to these.
+    expect found.originals.all(mount => pool.has(mount))
+    expect found.start.count(mount => not mount.is_showpiece()) <= wing.plain_words
+    expect not bones.Role.all.any(role => is_only_wrong_in(role, found.start, found.originals))
   }
 }
 
@@ -102,20 +108,20 @@ expect written_out(Collection { wing: :cabinet, number: 1 }.dig())
 // These are digests of the skeletons that have been published. If one no longer matches, then links
 // and saved games open other puzzles, so only replace it if that's what you mean to do.
 table skeletons_digest(wing: Wing) -> Str {
-  :cabinet => "a0965d52bbe40733"
-  :gallery => "49004044ef696585"
-  :hall    => "0bdb651784522629"
-  :rotunda => "886e547d2caacc52"
-  :vaults  => "bd4590680888093f"
+  :cabinet => "f5a12dd0900ade7e"
+  :gallery => "7be67164eb3111b0"
+  :hall    => "1bdbfcf5dc4a7aa3"
+  :rotunda => "efda7bd1084d7dae"
+  :vaults  => "dc151c71119f090a"
 }
 
 // These take in the notes too. A change to a trait rewrites some notes, which spoils no saved game.
 table puzzles_digest(wing: Wing) -> Str {
-  :cabinet => "96a6eeb8a76e99f1"
-  :gallery => "4d9798e955b39e60"
-  :hall    => "16ba9410b243c7eb"
-  :rotunda => "d7c10dd4fa484cbd"
-  :vaults  => "5073dd323e348755"
+  :cabinet => "2c403ce7375ea857"
+  :gallery => "0e8fd6cf331be035"
+  :hall    => "617c0a79a456b696"
+  :rotunda => "7d3a3b45b7c41096"
+  :vaults  => "8452debe07982f50"
 }
 
 fn digest(lines: [Text]) -> Text { codec.hex(sha256.sha256(lines.join("\n"))[..8]) }

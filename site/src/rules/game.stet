@@ -31,6 +31,7 @@ pub fn Game.new(take puzzle: Puzzle, progress: Progress) -> Game {
   claim result.hints
     == progress.hints.filter_map(position => joints(puzzle.originals).get(position))
 
+  proof manners.no_skeleton_is_rude(puzzle.start, puzzle.originals)
   offered = joints(puzzle.originals)
   hints = progress.hints.filter_map(position => offered.get(position))
   var game = Game { mounts: puzzle.start, puzzle, swap_count: 0, hints }
@@ -110,6 +111,7 @@ fn Game.make(edit self, swap: Swap) {
   if @is_solved() or not swap.is_possible(@mounts.size) { return }
   @mounts = swapped(@mounts, swap)
   @swap_count += 1
+  proof manners.no_skeleton_is_rude(@mounts, @puzzle.originals)
 }
 
 pub fn Game.is_solved(self) -> Bool {

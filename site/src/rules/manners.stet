@@ -1,5 +1,5 @@
 // Keeps slurs and swearing off the plinths, where any three bones can end up side by side.
-import ./bones { Mount }
+import ./bones { Mount, are_bones_in }
 
 // The lists are in ROT13, so that nobody has to read them.
 const unprintable_file: Str = embed "data/unprintable.txt"
@@ -10,6 +10,11 @@ const avoided: Set<Text> = read_list(avoided_file)
 pub spec fn is_rude(mount: Mount) -> Bool { unprintable.has(mount.spelling()) }
 
 pub fn can_spell_something_rude(mounts: [Mount]) -> Bool { can_spell_any(mounts, unprintable) }
+
+pub proof fn no_skeleton_is_rude(mounts: [Mount], originals: [Mount]) {
+  require are_bones_in(mounts, originals) and not can_spell_something_rude(originals)
+  claim every mount in mounts { not is_rude(mount) }
+}
 
 // The search steers around just some of the rude words. Adding to those would change its course,
 // and so put other puzzles in rooms that have nothing wrong with them.

@@ -4,6 +4,7 @@ import random { Rng }
 import ./bones { Mount, has_no_repeats, is_regrouping, is_same_grouping }
 import ./digger
 import ./groupings { all_groupings, is_respectable }
+import ./manners
 import ./notes { Note, fits }
 
 pub type Puzzle {
@@ -14,6 +15,8 @@ pub type Puzzle {
   // The originals are words, and every note is true of them.
   claim has_no_repeats(@originals) and @originals.all(mount => mount.is_word())
   claim every note in @notes { note.is_true_of(@originals) }
+  // No head, middle and tail of theirs spell a word on the rude list.
+  claim not manners.can_spell_something_rude(@originals)
   // The exhibits start as words that are made of the same bones, and not one of them is right.
   claim @start.size > 0 and is_respectable(@start, @originals)
   claim every mount in @start { not @originals.has(mount) }
@@ -33,12 +36,14 @@ spec fn is_needed(note: Note, earlier: [Note], originals: [Mount]) -> Bool {
   }
 }
 
-// Returns none unless these are words whose bones can be mixed up into entirely different words.
+// Returns none unless these are words whose bones can be mixed up into entirely different words,
+// and into nothing rude.
 pub fn Puzzle.of(originals: [Mount], edit rng: Rng) -> Puzzle? {
   claim if result is some(puzzle) { puzzle.originals == originals }
 
   if originals.is_empty() or not has_no_repeats(originals) { return none }
   if not originals.all(mount => mount.is_word()) { return none }
+  if manners.can_spell_something_rude(originals) { return none }
 
   var start = try best_start(all_groupings(originals), originals)
   spec unshuffled = start

@@ -28,3 +28,7 @@ test "there's no puzzle with a repeated bone, or an original that isn't a word" 
   expect puzzle_of("b-a-t p-i-t") is none
   expect puzzle_of("c-o-g d-a-t") is none
 }
+
+test "there's no puzzle if the bones can spell something rude" {
+  expect puzzle_of("cl-a-m b-i-ke m-u-g p-o-t") is none
+}
