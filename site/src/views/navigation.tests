@@ -1,5 +1,6 @@
 import test_tabs { css, open_tab }
 import ../helpers { advice, solve_first_collection, swap, words }
+import ../reader
 
 with test_tabs
 
@@ -75,4 +76,15 @@ test "the game goes on if its saved text is damaged, or storage is full" {
   tab.set_storage_full(true)
   solve_first_collection(tab)
   expect words(tab) == ["DUCK", "CRAB", "CLOWN"]
+}
+
+test "the next collection after Vaults 246 has another answer" {
+  tab = open_tab("/?wing=vaults&number=246")
+  expect words(tab) == ["JESTER", "BULLY", "POCKET", "CATTLE"]
+  reader.solve(tab)
+  expect words(tab).sorted() == ["BUCKET", "CASTLE", "JELLY", "POTTER"]
+  tab.click("Next collection")
+  reader.solve(tab)
+  expect tab.texts(css(".sign h2")) == ["The Vaults, No. 247"]
+  expect words(tab).sorted() != ["BUCKET", "CASTLE", "JELLY", "POTTER"]
 }
