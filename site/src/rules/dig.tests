@@ -143,6 +143,26 @@ fn first_originals(room: Collection) -> List<Mount> {
 // The words, whatever their order.
 fn answer(originals: [Mount]) -> List<Text> { originals.map(mount => model.word(mount)).sorted() }
 
+test "no two rooms in the museum have the same answer" {
+  set_time_limit(5m)
+  var answers = Set<List<Text>>()
+  for wing in Wing.all {
+    for number in 1..=collections_per_wing {
+      answers.add(answer(Collection { wing, number }.dig().originals))
+    }
+  }
+
+  expect answers.size == 2500
+}
+
+test "of two rooms that had one answer, the lower number keeps it" {
+  (lower, higher) =
+    (Collection { wing: :cabinet, number: 58 }, Collection { wing: :cabinet, number: 89 })
+  expect skeletons_of(lower.dig()) == "b-e-ll r-a-t l-o-g / l-e-g b-a-t r-o-ll"
+  expect answer(first_originals(higher)) == ["bat", "leg", "roll"]
+  expect answer(higher.dig().originals) != ["bat", "leg", "roll"]
+}
+
 // These were taken before any puzzle was replaced, of just the rooms that had neither fault.
 table sound_rooms_digest(wing: Wing) -> Str {
   :cabinet => "ddeb87c54f8362dd"
