@@ -45,6 +45,45 @@ test "a room whose puzzle was replaced opens at its new start, and is then saved
   expect words(tab) == ["HILL", "BUN", "LAP", "PAIL"] and tab.is_disabled("Undo")
 }
 
+// A win in Vaults 247, as it was saved before its puzzle was replaced.
+const won_in_old_puzzle = `{"entries":[{"collection":{"wing":"vaults","number":247},"progress":`
+  + `{"swaps":[{"role":"middle","from":0,"to":1},{"role":"tail","from":0,"to":1},`
+  + `{"role":"middle","from":1,"to":3},{"role":"tail","from":1,"to":3},`
+  + `{"role":"middle","from":2,"to":3}],"hints":[]}}],"restored":[{"wing":"vaults","number":247}],`
+  + `"creatures":[{"mount":{"head":"je","middle":"ll","tail":"y"},`
+  + `"skull":"beaked","frame":"shelled","tail":"spiked"},`
+  + `{"mount":{"head":"bu","middle":"ck","tail":"et"},`
+  + `"skull":"horned","frame":"runner","tail":"spade"},`
+  + `{"mount":{"head":"ca","middle":"st","tail":"le"},`
+  + `"skull":"antlered","frame":"sailed","tail":"fluke"},`
+  + `{"mount":{"head":"po","middle":"tt","tail":"er"},`
+  + `"skull":"lofty","frame":"plated","tail":"curl"}]}`
+
+fn menagerie_of(tab: BrowserTab) -> List<Text> {
+  tab.click("Menagerie")
+  residents = tab.texts(css("dialog strong"))
+  tab.press("escape")
+  residents
+}
+
+test "a win in a puzzle that was replaced keeps its seal and its creatures, and is counted once" {
+  set_time_limit(2m)
+  tab = open_blank_tab()
+  tab.store(:local, "the-wrong-head", won_in_old_puzzle)
+  tab.visit("/?wing=vaults&number=247")
+  expect words(tab) == ["GANNET", "BOBBLE", "RANGER", "BANDIT"] and tab.is_disabled("Undo")
+  expect tab.count(css(".seal")) == 1 and tab.count(css(".report")) == 0
+  expect tab.texts(css("nav [aria-current] b")) == ["1 restored"]
+  old_words: List<Text> = ["POTTER", "CASTLE", "BUCKET", "JELLY"]
+  expect menagerie_of(tab) == old_words
+
+  reader.solve(tab)
+  tab.reload()
+  expect tab.count(css(".seal")) == 1 and tab.count(css(".report")) == 1
+  expect tab.texts(css("nav [aria-current] b")) == ["1 restored"]
+  expect menagerie_of(tab) == ["BANGLE", "RABBIT", "BONNET", "GANDER"] + old_words
+}
+
 test "a swap doesn't erase a win that another tab saved at the same moment" {
   tab = open_tab("/?wing=gallery&number=1")
   tab.store(:local, "the-wrong-head", saved_win, is_heard: false)

@@ -8,7 +8,8 @@ import ./puzzle { Puzzle, best_start }
 import ./replacements
 import ./specimens
 
-// `groupings` is the fewest ways that a collection's bones may make words, before any notes.
+// `groupings` is the fewest ways that a collection's bones may make words, before any notes. The
+// long words have too few such sets to fill the Vaults, so a replacement there needs only three.
 // `plain_words` is how many of the starting words may be ones that aren't showpieces, such as THUS.
 pub table Wing | title: Str       | skeletons: Int | groupings: Int | plain_words: Int {
   cabinet      | "The Cabinet"    | 3              | 4              | 0
@@ -43,7 +44,7 @@ const steps_per_attempt = 150
 // A collection has the same puzzle for everyone, so that a link to it can be shared.
 pub fn Collection.dig(self) -> Puzzle {
   var rng = @rng()
-  originals = replacements.originals_for(self) else find(@wing, edit rng)
+  originals = replacements.originals_for(self) else find(@wing, @wing.groupings, edit rng)
   Puzzle.of(originals, edit rng) else panic("these originals make no puzzle")
 }
 
@@ -51,14 +52,14 @@ fn Collection.rng(self) -> Rng {
   random.stream(seed, Int(@wing) * collections_per_wing + @number)
 }
 
-fn find(wing: Wing, edit rng: Rng) -> List<Mount> {
+fn find(wing: Wing, groupings: Int, edit rng: Rng) -> List<Mount> {
   loop {
-    if search(wing, edit rng) is some(originals) { return originals }
+    if search(wing, groupings, edit rng) is some(originals) { return originals }
   }
 }
 
 // Few sets of specimens can be mixed up, so this replaces one at a time, and keeps what helps.
-fn search(wing: Wing, edit rng: Rng) -> List<Mount>? {
+fn search(wing: Wing, groupings: Int, edit rng: Rng) -> List<Mount>? {
   pool = if wing.has_long_words() { specimens.long } else { specimens.short }
   var best = List<Mount>(), best_score = 0
   for _ in 0..steps_per_attempt {
@@ -69,7 +70,7 @@ fn search(wing: Wing, edit rng: Rng) -> List<Mount>? {
     if manners.is_avoided(tried) { continue }
 
     found = all_groupings(tried)
-    if suits(wing, tried, found) { return tried }
+    if found.size >= groupings and suits(wing, tried, found) { return tried }
 
     score = promise(found, tried)
     if score >= best_score or best.size < wing.skeletons { (best, best_score) = (tried, score) }
@@ -80,7 +81,7 @@ fn search(wing: Wing, edit rng: Rng) -> List<Mount>? {
 
 // Moving only heads, only middles or only tails mustn't be enough to mend the start.
 fn suits(wing: Wing, originals: [Mount], found: [List<Mount>]) -> Bool {
-  if originals.size < wing.skeletons or found.size < wing.groupings { return false }
+  if originals.size < wing.skeletons { return false }
   start = best_start(found, originals) else return false
   start.count(mount => not mount.is_showpiece()) <= wing.plain_words
     and not bones.Role.all.any(role => is_only_wrong_in(role, start, originals))

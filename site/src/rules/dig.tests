@@ -4,6 +4,10 @@ import ./bones { Bone }
 import ./model
 import ./notes { Note }
 
+fn replacement_groupings(wing: Wing) -> Int {
+  if wing == :vaults { 3 } else { wing.groupings }
+}
+
 test "trying every grouping finds one that fits, and more without the last note" {
   set_time_limit(2m)
   for wing in Wing.all {
@@ -35,7 +39,8 @@ test "in every collection, the model's notes narrow the groupings down to the or
     var left = model.word_groupings(found.originals)
     searched = all_groupings(found.originals)
     expect searched.size == left.size and Set.of(searched) == Set.of(left)
-    expect left.size >= wing.groupings
+    is_replaced = replacements.originals_for(Collection { wing, number }) is not none
+    expect left.size >= if is_replaced { replacement_groupings(wing) } else { wing.groupings }
     for mounts in left {
       expect notes.fits(mounts, found.notes) == (mounts == found.originals)
     }
@@ -108,20 +113,20 @@ expect written_out(Collection { wing: :cabinet, number: 1 }.dig())
 // These are digests of the skeletons that have been published. If one no longer matches, then links
 // and saved games open other puzzles, so only replace it if that's what you mean to do.
 table skeletons_digest(wing: Wing) -> Str {
-  :cabinet => "f5a12dd0900ade7e"
-  :gallery => "7be67164eb3111b0"
+  :cabinet => "6b40aaae9e833e07"
+  :gallery => "8418b80f4daa49db"
   :hall    => "1bdbfcf5dc4a7aa3"
   :rotunda => "efda7bd1084d7dae"
-  :vaults  => "dc151c71119f090a"
+  :vaults  => "5e61cadb045923fd"
 }
 
 // These take in the notes too. A change to a trait rewrites some notes, which spoils no saved game.
 table puzzles_digest(wing: Wing) -> Str {
-  :cabinet => "2c403ce7375ea857"
-  :gallery => "0e8fd6cf331be035"
+  :cabinet => "f2594be3f6c90a0a"
+  :gallery => "e39646819913bd89"
   :hall    => "617c0a79a456b696"
   :rotunda => "7d3a3b45b7c41096"
-  :vaults  => "8452debe07982f50"
+  :vaults  => "b4297ca595cdc131"
 }
 
 fn digest(lines: [Text]) -> Text { codec.hex(sha256.sha256(lines.join("\n"))[..8]) }
@@ -137,7 +142,7 @@ test "every numbered collection is still the puzzle that was published" {
 // What the room had before any puzzle was replaced.
 fn first_originals(room: Collection) -> List<Mount> {
   var rng = room.rng()
-  find(room.wing, edit rng)
+  find(room.wing, room.wing.groupings, edit rng)
 }
 
 // The words, whatever their order.
@@ -172,7 +177,7 @@ table sound_rooms_digest(wing: Wing) -> Str {
   :vaults  => "498353bfafc9647d"
 }
 
-test "a room that could spell nothing rude, and repeated no other, has its first puzzle" {
+test "a room keeps its first puzzle unless that could spell something rude, or was a repeat" {
   set_time_limit(5m)
   wing = each(Wing.cabinet, :gallery, :hall, :rotunda, :vaults)
   var earlier = Set<List<Text>>(), sound = List<Text>()
@@ -181,6 +186,7 @@ test "a room that could spell nothing rude, and repeated no other, has its first
     first = first_originals(room)
     is_faulty = model.can_be_rude(first) or earlier.has(answer(first))
     earlier.add(answer(first))
+    expect (replacements.originals_for(room) is not none) == is_faulty
     if not is_faulty { sound.push("{number}: {written_out(room.dig())}") }
   }
 
@@ -195,10 +201,11 @@ fn lines_to_add(wing: Wing) -> List<Text> {
   var taken = Set.of(present.map(originals => answer(originals)))
   var lines = List<Text>(), rng = random.new(Int(wing))
   for i, room in rooms {
-    if not model.can_be_rude(present[i]) { continue }
+    is_repeat = present[..i].any(earlier => answer(earlier) == answer(present[i]))
+    if not (is_repeat or model.can_be_rude(present[i])) { continue }
     var proposed = copy present[i]
     while model.can_be_rude(proposed) or taken.has(answer(proposed)) {
-      proposed = find(wing, edit rng)
+      proposed = find(wing, replacement_groupings(wing), edit rng)
     }
 
     taken.add(answer(proposed))

@@ -1,4 +1,5 @@
-// The rooms whose first puzzle could spell something rude, and what they have instead.
+// The rooms whose first puzzle could spell something rude or repeated a lower number's, and what
+// they have instead. They're listed, since finding a repeat means digging up the whole wing.
 import ./bones { Mount }
 import ./dig { Collection, Number, Wing }
 

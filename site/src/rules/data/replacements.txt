@@ -1,17 +1,45 @@
 cabinet 35: m-i-ll r-o-ck cr-a-b
 cabinet 41: g-u-ll h-a-m m-ou-se
 cabinet 70: h-e-dge b-u-ll w-i-g
+cabinet 89: p-i-g s-a-ck b-e-ll
 cabinet 91: c-u-p r-o-ll b-i-b
+cabinet 112: m-u-le b-a-th d-o-g
+cabinet 138: p-a-n h-ai-l n-e-ck
+cabinet 145: p-i-ne l-a-ke b-o-x
+cabinet 164: br-ea-d h-a-m l-o-g
+cabinet 184: w-a-ll p-i-g b-u-n
 cabinet 187: h-u-t d-o-g r-a-ke
 cabinet 201: w-a-ll c-o-mb b-u-n
+cabinet 204: b-a-rn d-o-g h-i-ll
 cabinet 207: b-u-n f-oo-t sh-e-d
+cabinet 214: r-oo-t b-a-g p-i-ke
+cabinet 219: r-ee-d w-i-ng t-oo-th
+cabinet 240: h-a-nd s-o-ck m-ou-se
 cabinet 243: b-u-ll t-i-n s-ee-d
+cabinet 253: t-a-rt b-ea-r h-o-rn
+cabinet 255: b-u-n d-o-g c-a-sk
 cabinet 256: h-a-nd m-i-ll b-u-n
+cabinet 263: b-u-sh st-a-g s-ee-d
 cabinet 264: s-a-w m-o-le k-i-te
+cabinet 286: b-u-ll p-a-n m-o-le
+cabinet 293: m-i-ll p-ai-l h-oo-d
 cabinet 311: b-u-sh r-oo-t cr-ee-k
+cabinet 338: w-i-g b-u-ll h-a-nd
+cabinet 350: h-a-ll b-u-n p-i-g
+cabinet 359: s-a-ck p-i-ne b-u-ll
+cabinet 360: l-o-g b-u-ll r-a-ke
 cabinet 394: b-u-sh h-a-nd br-i-ck
+cabinet 398: h-u-t b-ea-n c-a-rt
 cabinet 409: p-u-mp s-o-ck r-a-t
 cabinet 413: r-a-t h-oo-d f-o-rt
+cabinet 443: n-o-se v-a-n h-u-t
+cabinet 449: f-a-ng h-i-ll sw-o-rd
+cabinet 468: s-u-n r-i-b b-ee-f
+cabinet 473: p-o-t b-i-ke c-a-b
+cabinet 476: m-o-nk l-i-p cr-ee-k
+cabinet 477: c-a-r n-u-t r-o-se
+cabinet 480: p-i-g b-u-ll h-a-t
+cabinet 494: c-a-t g-u-ll h-i-p
 cabinet 499: m-o-le p-i-ne st-a-g
 gallery 4: s-o-ng p-i-n d-u-ne pr-a-wn
 gallery 13: m-o-le b-u-ll p-i-g r-ee-f
@@ -35,6 +63,7 @@ gallery 222: c-a-rt h-o-rn b-u-n tw-i-g
 gallery 229: r-o-ll p-oo-l b-ee-t sh-e-d
 gallery 238: d-o-g c-u-p l-a-ke p-oo-l
 gallery 252: h-oo-d w-i-ng r-o-se l-ee-k
+gallery 266: r-o-ck h-a-t p-i-ke br-ea-d
 gallery 269: s-o-ck h-a-re st-e-w p-i-n
 gallery 287: s-u-n b-a-t p-i-g r-ee-d
 gallery 290: d-u-ne h-i-ll p-o-t r-a-ke
@@ -44,6 +73,7 @@ gallery 306: p-ea-r m-o-p b-a-t t-u-ne
 gallery 322: b-o-ne s-u-n p-i-g h-e-dge
 gallery 324: b-u-ll m-o-nk f-i-sh s-a-lt
 gallery 332: c-a-n d-ee-r m-ea-t b-u-sh
+gallery 340: p-i-n n-u-t b-o-ne c-a-ke
 gallery 357: f-i-r h-a-ll p-o-nd b-ea-rd
 gallery 366: p-ea-ch h-a-t r-i-b b-u-ll
 gallery 369: s-ea-l p-o-t h-oo-d f-a-ng
@@ -250,52 +280,284 @@ rotunda 480: m-o-le l-i-me cr-u-st p-ea-k w-oo-d h-ai-r
 rotunda 486: l-oa-f t-u-sk r-ee-d cr-o-w br-i-de b-a-g
 rotunda 490: tr-a-m b-ea-r l-e-g c-oo-k r-o-ll p-ai-l
 vaults 27: bu-nn-y ca-st-le pa-ck-et gu-tt-er
+vaults 35: po-rt-er bu-tt-on ca-st-le gu-pp-y
+vaults 43: ho-ll-y ra-bb-it fi-ng-er fe-rr-et
+vaults 44: bu-tt-on ha-mm-er ga-rd-en wa-ll-et
+vaults 60: je-st-er ma-ll-et bu-nn-y ga-rd-en
+vaults 63: po-rt-er ca-rr-ot pa-ck-et mu-tt-on
 vaults 66: bu-nn-y ra-tt-le pa-ck-et ru-dd-er
 vaults 67: si-st-er be-ll-y ma-rr-ow bu-ck-le
+vaults 70: bu-tt-er ho-ll-y ca-st-le mi-nn-ow
 vaults 72: mi-ll-er bu-ck-et ca-st-le pa-rr-ot
+vaults 74: bu-tt-er ho-ll-y ca-rr-ot pa-dd-le
+vaults 82: fe-rr-et gu-tt-er ca-st-le lo-ll-y
+vaults 83: na-nn-y ca-st-le si-ng-er ba-sk-et
+vaults 85: lo-ll-y bu-ck-et gu-tt-er ca-nn-on
+vaults 88: po-pp-y mi-ll-er ki-tt-en ca-st-le
+vaults 90: bu-tt-er po-pp-y ri-bb-on lo-ck-et
+vaults 93: be-ll-y si-ck-le ca-nn-on gu-tt-er
+vaults 94: si-st-er pa-dd-le bu-nn-y ca-rr-ot
+vaults 101: bu-ck-et ra-tt-le po-pp-y mi-ll-er
+vaults 104: lo-ll-y bu-ck-le ma-rr-ow ta-nk-er
+vaults 105: ca-nd-y la-dd-er bu-ck-et pa-rr-ot
 vaults 106: ca-tt-le bu-nn-y si-ng-er pa-rr-ot
 vaults 107: ca-nd-y pu-dd-le mu-ff-in bu-tt-on
+vaults 110: ca-rr-ot gu-tt-er bu-nn-y pa-dd-le
+vaults 111: wa-ll-et si-ng-er bu-nn-y pu-dd-le
+vaults 112: ca-tt-le fe-rr-y ma-ll-et je-st-er
 vaults 113: di-nn-er bu-ck-et bo-tt-le po-pp-y
 vaults 116: mi-ll-er pa-ck-et pu-dd-le ki-tt-en
 vaults 119: ca-st-le be-ll-y bu-tt-er fe-rr-et
+vaults 120: pu-dd-le bu-nn-y pa-ck-et mu-tt-on
+vaults 121: ke-tt-le fe-nn-el tu-rr-et po-rt-er
+vaults 124: pu-dd-le ki-pp-er pa-ck-et na-nn-y
 vaults 126: ki-pp-er po-ck-et lo-ll-y mi-tt-en
+vaults 127: bu-nn-y ma-ll-et si-ng-er mu-tt-on
 vaults 128: bo-tt-le bu-nn-y pa-ck-et si-st-er
+vaults 130: ra-tt-le bo-nn-et fe-rr-y pe-pp-er
+vaults 132: sa-nd-al mi-ll-er ja-ck-et pu-dd-le
+vaults 138: co-ll-ar bu-tt-er pi-ck-le ca-rt-on
+vaults 140: bu-ck-et lo-ll-y ru-dd-er mu-tt-on
+vaults 142: bu-nn-y si-ng-er wa-ll-et fi-dd-le
+vaults 144: be-ll-y ca-tt-le fi-ng-er ba-sk-et
+vaults 148: bo-nn-et ga-nd-er po-pp-y ca-tt-le
 vaults 149: ca-nn-on bu-tt-er ma-rr-ow ba-sk-et
+vaults 150: ma-ll-et gu-tt-er pa-dd-le ca-rr-ot
+vaults 151: ho-ll-y pa-ck-et fi-dd-le su-pp-er
+vaults 152: ca-nd-y bu-ck-et po-tt-er fi-dd-le
 vaults 153: mi-ll-er ca-nd-y fi-dd-le pa-rr-ot
+vaults 155: si-ng-er lo-ll-y pu-dd-le bu-ck-et
+vaults 156: pu-pp-y di-nn-er wa-ll-et pe-bb-le
 vaults 157: pu-pp-y ru-dd-er ca-tt-le bo-nn-et
+vaults 158: tu-rt-le po-tt-er fe-rr-et ke-nn-el
+vaults 160: ma-rr-ow ba-ng-le mi-tt-en po-rt-er
+vaults 161: mi-ll-er bu-ck-le ca-nd-y ga-nn-et
+vaults 164: si-ng-er ra-tt-le bu-ck-et je-ll-y
+vaults 165: ca-tt-le si-ng-er bu-ck-et pa-rr-ot
+vaults 167: lo-ll-y di-gg-er fi-dd-le fe-rr-et
+vaults 168: pa-rr-ot su-pp-er po-ck-et ca-nd-y
+vaults 170: co-ll-ar pi-ck-le po-pp-y fe-rr-et
 vaults 171: di-nn-er pu-pp-y bu-ck-et ca-tt-le
 vaults 172: bo-tt-le po-ck-et ro-bb-er gu-pp-y
+vaults 175: di-gg-er pu-pp-y mu-ff-in pe-bb-le
+vaults 176: bu-rg-er ma-rr-ow ca-st-le ba-sk-et
+vaults 178: pe-bb-le si-st-er bo-nn-et fe-rr-y
 vaults 179: ro-bb-er ja-ck-et ma-rr-ow lo-ll-y
+vaults 180: pu-dd-le ca-nd-y ki-pp-er pa-rr-ot
+vaults 181: ho-ll-y ma-rr-ow ca-st-le lo-ck-er
+vaults 183: bo-nn-et ra-tt-le pu-pp-y ju-mp-er
+vaults 184: bo-nn-et gu-tt-er bu-ck-le lo-ll-y
+vaults 185: po-tt-er bu-ck-et ca-nn-on wi-ll-ow
+vaults 186: pu-pp-y gu-tt-er mu-ff-in ca-nn-on
+vaults 187: pu-pp-y fe-rr-et pe-bb-le di-nn-er
+vaults 190: fe-nn-el ke-tt-le lo-ll-y ma-rr-ow
 vaults 191: ma-ll-et pu-pp-y pa-dd-le gu-tt-er
+vaults 193: di-nn-er pu-pp-y ca-st-le pa-ck-et
+vaults 195: ba-rb-er ca-nn-on bo-tt-le bu-ck-et
+vaults 197: ca-st-le gu-tt-er ba-sk-et je-ll-y
 vaults 198: bo-tt-le po-ck-et su-pp-er na-nn-y
+vaults 199: be-ll-y ta-nk-er ma-rr-ow bu-ck-le
+vaults 200: bu-nn-y bo-tt-le ba-rb-er fe-rr-et
+vaults 203: bu-tt-er pu-ff-in po-pp-y pi-ck-le
+vaults 205: po-rt-er ca-nd-y ba-sk-et mu-tt-on
+vaults 206: ga-nn-et si-ng-er bu-ck-le lo-rr-y
+vaults 207: co-rn-et bu-tt-on lo-ck-er mu-ff-in
+vaults 209: ca-nd-y ki-pp-er po-ck-et pa-rr-ot
+vaults 210: ki-tt-en mi-ll-er gu-pp-y fe-rr-et
+vaults 211: co-rn-et ga-nd-er pu-ff-in wi-ll-ow
+vaults 213: pi-ck-le su-pp-er mu-ff-in wa-ll-et
+vaults 216: lo-ll-y ma-rr-ow ca-tt-le ba-sk-et
 vaults 217: ra-tt-le po-pp-y si-ng-er pa-ck-et
+vaults 218: si-st-er bu-ck-et ra-tt-le ca-nn-on
+vaults 219: mi-ll-er ki-tt-en fi-dd-le pu-pp-y
 vaults 221: bu-ck-et ra-tt-le fi-ng-er je-ll-y
+vaults 222: bu-ck-et mi-tt-en fe-rr-y pa-dd-le
 vaults 223: bu-tt-er ba-ng-le lo-ll-y bo-nn-et
+vaults 224: su-pp-er na-nn-y pa-ck-et pu-dd-le
+vaults 225: po-tt-er te-mp-le pa-ck-et ca-rr-ot
+vaults 226: lo-ll-y wa-ff-le ba-dg-er fe-rr-et
+vaults 229: pu-pp-y gu-tt-er mu-ff-in ca-rt-on
+vaults 230: pa-ck-et bu-tt-er tu-rt-le cu-rr-y
+vaults 235: bu-ck-et po-tt-er pa-rr-ot ca-rt-on
+vaults 237: bu-ck-et lo-ll-y pa-dd-le ba-dg-er
 vaults 238: bu-ck-et be-ll-y po-tt-er ma-rr-ow
+vaults 240: je-ll-y si-st-er ki-tt-en bu-ck-et
 vaults 244: ca-rt-on di-nn-er pe-bb-le po-pp-y
+vaults 247: ga-nd-er ra-bb-it ba-ng-le bo-nn-et
+vaults 248: sa-nd-al ha-mm-er ma-rr-ow lo-ll-y
 vaults 250: ma-ll-et ca-st-le gu-tt-er fe-rr-y
+vaults 251: ma-ll-et bu-nn-y pu-dd-le lo-ck-er
+vaults 253: ca-tt-le si-st-er bu-ck-et je-ll-y
+vaults 255: bu-ck-et lo-ll-y wa-ff-le ru-dd-er
+vaults 257: wa-ll-et di-nn-er gu-pp-y ca-rt-on
+vaults 259: pa-ck-et ra-tt-le bu-rg-er po-pp-y
+vaults 260: lo-rr-y pe-bb-le ga-nn-et di-gg-er
 vaults 261: fi-ng-er si-ck-le lo-ll-y ma-rr-ow
+vaults 262: gu-tt-er co-rn-et ca-st-le je-ll-y
+vaults 265: pi-ck-le bu-tt-on si-st-er bo-nn-et
 vaults 266: ja-ck-et mi-ll-er sa-nd-al fi-dd-le
+vaults 267: lo-ll-y ba-dg-er ca-tt-le bo-nn-et
+vaults 268: ba-rb-er ca-rt-on mi-tt-en ma-ll-et
+vaults 269: co-rn-et mi-ll-er mu-ff-in bu-tt-on
+vaults 270: ru-dd-er bu-nn-y pa-ck-et ca-tt-le
 vaults 273: ro-bb-er ma-rr-ow be-ll-y lo-ck-et
+vaults 274: ba-dg-er lo-rr-y wa-ll-et ki-tt-en
 vaults 278: bu-tt-er ca-nd-y pi-ck-le ga-nn-et
+vaults 280: gu-pp-y di-nn-er wa-ll-et ga-rd-en
+vaults 282: bu-tt-er ca-st-le be-ll-y mi-nn-ow
+vaults 285: ca-nd-y mi-ll-er lo-ck-et pa-rr-ot
+vaults 286: fi-dd-le cu-rr-y ga-rd-en wa-ll-et
+vaults 287: pu-dd-le bo-nn-et po-pp-y bu-tt-er
+vaults 290: gu-tt-er ro-ck-et ca-st-le lo-ll-y
+vaults 291: na-nn-y mi-tt-en ma-ll-et ki-pp-er
+vaults 292: wa-ll-et lo-ck-er ca-nd-y pa-rr-ot
+vaults 294: po-ck-et ca-st-le gu-pp-y mi-ll-er
+vaults 295: ki-pp-er pu-dd-le ho-ll-y bu-ck-et
+vaults 296: mi-ll-er ma-rr-ow bu-nn-y lo-ck-et
 vaults 297: fi-dd-le ki-tt-en mi-ll-er bu-ck-et
 vaults 303: bu-nn-y ma-ll-et fi-ng-er bo-tt-le
+vaults 304: na-nn-y ca-st-le bu-tt-on pe-pp-er
+vaults 305: ca-tt-le bo-nn-et lo-ck-er wi-ll-ow
+vaults 307: ga-nd-er wi-ll-ow ca-rt-on te-mp-le
+vaults 308: di-nn-er pu-pp-y ra-tt-le bu-ck-et
+vaults 309: bu-nn-y ca-rr-ot pa-ck-et bo-tt-le
+vaults 310: ma-rr-ow si-ng-er ca-st-le ba-sk-et
 vaults 311: pu-pp-y bo-nn-et pi-ck-le gu-tt-er
+vaults 312: ba-ng-le ca-rr-ot lo-ll-y si-st-er
+vaults 315: wa-ll-et bu-tt-er ca-nd-y ga-rd-en
 vaults 316: ma-ll-et po-rt-er gu-pp-y ca-nn-on
+vaults 319: ro-ck-et ca-st-le bu-tt-er je-ll-y
+vaults 320: gu-tt-er bu-nn-y wa-ll-et fi-dd-le
+vaults 321: bu-nn-y ta-nk-er pu-ff-in go-bl-et
+vaults 324: da-gg-er ca-nd-y pa-dd-le lo-ck-et
+vaults 325: si-st-er ma-ll-et fe-rr-y mi-nn-ow
+vaults 327: ho-ll-y ma-rr-ow si-st-er fe-nn-el
+vaults 329: ho-ll-y ca-tt-le ba-sk-et fi-ng-er
+vaults 332: fe-rr-et ga-nd-er wi-ll-ow fu-nn-el
+vaults 333: be-ll-y ma-rr-ow pi-ck-le si-st-er
+vaults 334: ba-ng-le lo-ll-y da-gg-er fe-rr-et
+vaults 335: di-nn-er ca-rt-on po-pp-y pa-ck-et
+vaults 336: bu-tt-er ma-rr-ow po-ck-et lo-ll-y
+vaults 337: bu-tt-er bo-nn-et ba-ng-le fe-rr-y
+vaults 338: po-ck-et gu-tt-er lo-ll-y ca-st-le
+vaults 339: bu-nn-y ca-st-le po-ck-et ga-nd-er
+vaults 340: gu-tt-er bu-ck-et ca-nn-on po-pp-y
+vaults 341: wa-ll-et bu-ck-le ca-nd-y je-st-er
+vaults 342: po-pp-y gu-tt-er tu-rt-le ke-nn-el
+vaults 343: bu-ck-et pu-pp-y pa-dd-le ca-rr-ot
+vaults 344: bu-tt-er ga-rd-en bo-nn-et wa-ff-le
+vaults 345: si-st-er ca-tt-le bu-ck-et lo-ll-y
 vaults 346: lo-ll-y bu-ck-et fi-dd-le si-ng-er
+vaults 347: lo-ll-y po-ck-et je-st-er ne-tt-le
+vaults 350: ca-nd-y bu-tt-er pa-rr-ot po-ck-et
+vaults 351: mi-ll-er ca-tt-le cu-rr-y bu-ck-et
+vaults 352: ca-tt-le pa-rr-ot bu-ck-et su-pp-er
+vaults 356: ba-dg-er ca-tt-le lo-rr-y ke-nn-el
 vaults 357: ma-ll-et mi-tt-en ba-ng-le po-rt-er
+vaults 358: ma-rr-ow bu-tt-er we-ll-y ga-nn-et
 vaults 359: na-nn-y pe-pp-er ca-st-le ba-sk-et
 vaults 360: mi-ll-er lo-ck-et pu-dd-le mu-ff-in
 vaults 362: bu-ck-et lo-ll-y je-st-er ne-tt-le
+vaults 364: lo-ll-y bo-nn-et gu-tt-er pe-bb-le
+vaults 365: bu-nn-y pi-ck-le co-ll-ar ru-dd-er
 vaults 368: lo-ll-y ba-ng-le bu-tt-er pa-ck-et
+vaults 370: wa-ll-et pu-pp-y di-nn-er ca-rt-on
+vaults 372: ga-nd-er bo-nn-et ca-tt-le wi-ll-ow
+vaults 373: ho-ll-y bo-nn-et bu-ck-le po-tt-er
+vaults 375: bu-tt-er pa-ck-et ca-rr-ot te-mp-le
+vaults 376: si-st-er je-ll-y bu-ck-et fi-dd-le
+vaults 377: lo-ll-y si-st-er pa-ck-et te-mp-le
+vaults 379: pa-dd-le ma-ll-et bu-tt-er ca-rr-ot
+vaults 380: bu-nn-y bo-tt-le ma-ll-et lo-ck-er
+vaults 381: ma-rr-ow te-mp-le di-nn-er lo-ll-y
+vaults 382: bu-ck-et po-tt-er ca-rt-on lo-rr-y
+vaults 386: po-pp-y ca-tt-le bu-ck-et ri-bb-on
+vaults 387: bu-ck-et mi-ll-er mu-tt-on tu-mm-y
+vaults 388: gu-tt-er pa-ck-et ca-st-le je-ll-y
+vaults 389: ga-nn-et gu-pp-y ca-rr-ot po-tt-er
+vaults 390: ke-tt-le ga-nn-et ba-rr-el su-pp-er
+vaults 391: ha-mm-er po-pp-y ga-nn-et bu-tt-on
+vaults 392: bo-tt-le ca-nd-y ba-sk-et ra-bb-it
+vaults 393: ca-nd-y ba-sk-et ra-bb-it ta-nk-er
+vaults 394: pu-ff-in su-pp-er pi-ck-le bu-nn-y
+vaults 395: bu-tt-er ro-ck-et pa-dd-le ri-bb-on
+vaults 396: mi-ll-er ga-nn-et ca-nd-y bu-tt-on
+vaults 398: bu-ck-et lo-ll-y ru-dd-er te-mp-le
+vaults 399: ga-nd-er lo-rr-y bu-ck-et ca-st-le
 vaults 400: da-gg-er ca-nd-y ba-sk-et bo-tt-le
+vaults 401: ga-rd-en bu-nn-y wa-ll-et si-ck-le
+vaults 402: gu-tt-er bu-ck-et po-pp-y ca-rt-on
+vaults 403: bu-tt-er po-ck-et ca-rt-on lo-rr-y
+vaults 406: po-rt-er lo-ll-y sa-nd-al ma-rr-ow
+vaults 407: be-ll-y ro-ck-et ma-rr-ow po-tt-er
+vaults 408: ra-tt-le pu-pp-y bu-ck-et mi-ll-er
+vaults 409: mu-ff-in lo-ck-er tu-mm-y co-rn-et
+vaults 411: ki-pp-er pa-ck-et pu-dd-le lo-ll-y
 vaults 412: ca-st-le bu-tt-er je-ll-y fe-rr-et
 vaults 413: pa-ck-et pu-pp-y di-nn-er ca-tt-le
+vaults 414: bu-tt-er pa-ck-et ba-ng-le ca-rr-ot
+vaults 417: pu-pp-y mu-ff-in pi-ck-le si-st-er
+vaults 418: lo-ck-et po-tt-er ca-st-le je-ll-y
+vaults 421: bu-tt-er je-ll-y pa-ck-et ca-st-le
+vaults 422: po-pp-y bu-ck-et ca-tt-le pa-rr-ot
+vaults 425: bo-nn-et pu-ff-in mi-ll-er gu-pp-y
+vaults 426: ha-mm-er bu-nn-y si-ck-le mu-tt-on
 vaults 428: ca-nd-y wa-ll-et bu-ck-le gu-tt-er
+vaults 429: po-ck-et pu-pp-y mu-ff-in mi-ll-er
 vaults 430: ba-ng-le ta-nk-er ma-rr-ow be-ll-y
+vaults 431: ma-rr-ow su-pp-er ca-st-le ba-sk-et
+vaults 432: ho-ll-y po-tt-er ma-rr-ow lo-ck-et
+vaults 433: fi-dd-le lo-ll-y pa-ck-et ju-mp-er
+vaults 434: ca-nd-y lo-ck-er ga-nn-et pa-rr-ot
+vaults 435: mi-ll-er cu-rr-y lo-ck-et ca-tt-le
+vaults 436: bu-rg-er ra-tt-le gu-pp-y pa-ck-et
+vaults 437: pu-dd-le ca-nd-y po-tt-er bo-nn-et
+vaults 438: ba-ng-le lo-ll-y pa-ck-et si-st-er
+vaults 439: ca-tt-le si-st-er po-ck-et lo-ll-y
+vaults 440: pi-ck-le ca-rr-ot ga-nn-et co-ll-ar
 vaults 441: mi-ll-er bu-ck-et mu-tt-on ca-st-le
+vaults 442: lo-ll-y pa-ck-et gu-tt-er ca-rr-ot
+vaults 443: bu-tt-er ca-nn-on ma-rr-ow lo-ll-y
+vaults 444: si-st-er ho-ll-y fu-nn-el ma-rr-ow
+vaults 445: ga-rd-en bu-tt-on ha-mm-er po-ck-et
+vaults 446: po-rt-er pu-pp-y pa-ck-et ca-nn-on
+vaults 448: ba-sk-et ga-rd-en ha-mm-er mu-tt-on
+vaults 449: ma-rr-ow be-ll-y ga-nd-er lo-ck-et
 vaults 450: bu-nn-y ca-st-le ro-ck-et ga-nd-er
+vaults 451: be-ll-y lo-ck-er mu-tt-on ba-sk-et
+vaults 452: lo-rr-y ca-st-le pa-ck-et ga-nd-er
+vaults 453: su-pp-er ho-ll-y ki-tt-en mi-nn-ow
+vaults 454: je-ll-y pu-dd-le pa-ck-et si-st-er
+vaults 456: ca-rr-ot pa-ck-et po-tt-er ba-ng-le
+vaults 457: bu-rg-er pa-rr-ot ca-tt-le po-ck-et
+vaults 458: bo-nn-et pu-pp-y ru-dd-er ra-tt-le
+vaults 459: pe-pp-er ho-ll-y fi-dd-le fe-rr-et
+vaults 460: mi-ll-er ki-tt-en pa-dd-le po-pp-y
+vaults 462: fe-rr-y je-st-er wa-ll-et ga-rd-en
+vaults 463: si-st-er pi-ck-le ma-rr-ow lo-ll-y
+vaults 464: di-nn-er po-pp-y ca-rt-on pu-dd-le
+vaults 465: bu-tt-er wi-ll-ow pi-ck-le bo-nn-et
+vaults 466: ho-ll-y ca-st-le ma-rr-ow pe-pp-er
+vaults 467: ca-nn-on ga-rd-en bu-tt-er wa-ll-et
+vaults 468: pa-rr-ot ca-tt-le bu-ck-et pu-pp-y
+vaults 469: po-pp-y bu-ck-et ca-st-le pa-rr-ot
+vaults 471: pi-ck-le co-ll-ar na-nn-y si-st-er
+vaults 473: pu-pp-y ha-mm-er mu-ff-in pi-ck-le
 vaults 475: wa-ll-et ra-tt-le fi-ng-er fe-rr-y
+vaults 477: ca-st-le lo-ck-er ma-rr-ow je-ll-y
+vaults 478: wa-ll-et lo-ck-er wi-nd-ow ga-rd-en
+vaults 479: ga-nd-er fe-rr-et ho-ll-y mi-nn-ow
+vaults 480: ca-rt-on ga-rd-en ba-rb-er wa-ll-et
+vaults 482: ca-tt-le je-st-er bu-ck-et lo-ll-y
 vaults 483: pu-pp-y ca-st-le po-ck-et mi-ll-er
+vaults 485: bu-ck-le ga-nn-et ca-rt-on ro-bb-er
+vaults 486: po-pp-y gi-ng-er ra-tt-le ri-bb-on
+vaults 487: bu-ck-et lo-ll-y pu-dd-le su-pp-er
+vaults 491: ha-mm-er bu-nn-y mu-ss-el ke-tt-le
+vaults 492: bu-ck-et po-pp-y pa-dd-le ca-rr-ot
 vaults 493: fe-rr-et bu-tt-er lo-ll-y ca-st-le
+vaults 494: ca-st-le ma-ll-et lo-ck-er wi-nd-ow
+vaults 495: ca-nd-y wa-ll-et gu-tt-er ga-rd-en
+vaults 496: po-pp-y bu-ck-et fi-dd-le si-ng-er
 vaults 497: ro-bb-er bo-tt-le lo-ck-et cu-rr-y
+vaults 498: pu-ff-in bo-nn-et ma-rr-ow lo-ll-y
