@@ -29,3 +29,58 @@ test "a damaged save is announced until a move has been saved, and its text is s
 }
 
 test "a first visit has no warning" { expect alerts(open_tab("/")) == [] }
+
+const sound = `{"entries":[{"collection":{"wing":"cabinet","number":1},"progress":{"swaps":[`
+  + `{"role":"middle","from":1,"to":2}],"hints":[]}}],"restored":[{"wing":"hall","number":7}],`
+  + `"creatures":[{"mount":{"head":"d","middle":"u","tail":"ck"},`
+  + `"skull":"horned","frame":"shelled","tail":"plume"}]}`
+
+test "whatever is wrong with a save, the museum either shows its progress or says why not" {
+  set_time_limit(2m)
+  text = each(
+    sound,
+    "",
+    "null",
+    "[]",
+    sound[..sound.size - 1],
+    sound.replace("\"number\":1", "\"number\":0"),
+    sound.replace("\"from\":1", "\"from\":-1"),
+    sound.replace("\"hints\":[]", "\"hints\":7"),
+    sound.replace("hall", "attic"),
+    sound.replace("horned", "bald"),
+    sound.replace("ck", ""),
+  )
+  tab = open_with_save(text)
+  if text == sound {
+    expect words(tab) == ["CLUB", "CRACK", "DOWN"] and alerts(tab) == []
+  } else {
+    expect words(tab) == ["CLUB", "CROCK", "DAWN"] and alerts(tab) == [warning]
+  }
+}
+
+test "the warning stays in other rooms, and after a move that couldn't be saved" {
+  tab = open_with_save(damaged)
+  tab.click("Next room")
+  expect alerts(tab) == [warning]
+  tab.set_storage_full(true)
+  tab.click("Hint")
+  expect tab.stored(:local, "the-wrong-head") == damaged and alerts(tab).has(warning)
+  tab.set_storage_full(false)
+  swap(tab, "tail R", "tail G")
+  expect not alerts(tab).has(warning)
+}
+
+test "the warning comes and goes with the save, in a tab that's already open" {
+  (tab, other) = (open_with_save(sound), open_tab("/"))
+  other.store(:local, "the-wrong-head", damaged)
+  expect words(tab) == ["CLUB", "CROCK", "DAWN"] and alerts(tab) == [warning]
+  other.click("Hint")
+  expect alerts(tab) == []
+}
+
+test "a tab that missed the damage gives the warning when its move is refused" {
+  tab = open_with_save(sound)
+  tab.store(:local, "the-wrong-head", damaged, is_heard: false)
+  tab.click("Hint")
+  expect words(tab) == ["CLUB", "CROCK", "DAWN"] and alerts(tab) == [warning]
+}
