@@ -9,6 +9,7 @@ import ./rules/journal { Journal }
 
 live store = storage.slot("the-wrong-head", Journal())
 pub live journal = @store.value
+pub live is_save_unreadable = @store.is_unreadable
 
 // This is only read as the page opens, so that play in another tab doesn't change this one's room.
 var resumed = @journal.latest()

@@ -11,6 +11,7 @@
   min-height: calc(100dvh - 6.25rem);
 }
 
+.alert { align-self: center; margin: 0; padding: 0.35rem 1rem; border: 1px solid var(--brass) }
 .hall > header { text-align: center }
 .advice { min-height: 1.5em; margin: 0.15rem 0 0; color: var(--faded); font-style: italic }
 
@@ -18,17 +19,19 @@
 .exhibits {
   --columns: 2;
   --gap: 1.25rem;
+  --reserved: 8.5rem;
   display: flex;
   flex: 1;
   flex-wrap: wrap;
   place-content: center;
   gap: 0.75rem var(--gap);
-  width: min(100%, var(--columns) * max(17rem, 70dvh - 8.5rem));
+  width: min(100%, var(--columns) * max(17rem, 70dvh - var(--reserved)));
   margin: 0 auto;
   padding: 0;
   list-style: none;
 }
 
+.alert ~ .exhibits { --reserved: 11rem }
 .of-5, .of-6 { --columns: 3; row-gap: 5dvh }
 
 /* An upright tablet has height to spare, and the narrowest phones have no room for three. */

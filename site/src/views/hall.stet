@@ -8,6 +8,11 @@ import ./navigation { RoomSign }
 
 pub view Hall() {
   <section class="hall" aria-label="Exhibits">
+    if curator.is_save_unreadable {
+      <p class="alert warning" role="alert">
+        "Your saved progress couldn't be read, so the museum has opened empty."
+      </p>
+    }
     <header>
       <RoomSign/>
       <p class="advice" role="status">{advice(curator.game, hand.held)}</p>

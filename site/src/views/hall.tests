@@ -70,17 +70,21 @@ test "the warning stays in other rooms, and after a move that couldn't be saved"
   expect not alerts(tab).has(warning)
 }
 
-test "the warning comes and goes with the save, in a tab that's already open" {
+test "a tab that's open when the save is damaged warns of it, and its next move saves its game" {
   (tab, other) = (open_with_save(sound), open_tab("/"))
-  other.store(:local, "the-wrong-head", damaged)
-  expect words(tab) == ["CLUB", "CROCK", "DAWN"] and alerts(tab) == [warning]
-  other.click("Hint")
-  expect alerts(tab) == []
+  tab.store(:local, "the-wrong-head", damaged)
+  expect words(tab) == ["CLUB", "CRACK", "DOWN"] and alerts(tab) == [warning]
+  tab.click("Hint")
+  expect alerts(tab) == [] and alerts(other) == []
+  other.reload()
+  expect words(other) == ["CLUB", "CRACK", "DOWN"] and other.texts(css("nav b")) == ["1 restored"]
 }
 
-test "a tab that missed the damage gives the warning when its move is refused" {
+test "a tab that missed the damage loses nothing by its next move" {
   tab = open_with_save(sound)
   tab.store(:local, "the-wrong-head", damaged, is_heard: false)
   tab.click("Hint")
-  expect words(tab) == ["CLUB", "CROCK", "DAWN"] and alerts(tab) == [warning]
+  tab.reload()
+  expect words(tab) == ["CLUB", "CRACK", "DOWN"] and tab.texts(css("nav b")) == ["1 restored"]
+  expect alerts(tab) == [] and tab.stored(:local, "the-wrong-head.unread") == damaged
 }
