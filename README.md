@@ -20,11 +20,18 @@ museum's catalog and every note has its tick. The words may stand in any order.
 - **Catalog** lists every word that the bones can spell, and **Hint** names two bones that belong
   together. A win with no hints in the fewest swaps is flawless. A swap that's undone isn't counted.
 - There are five wings of 500 collections, with three to six skeletons each. The address names the
-  collection, so a friend who follows your link gets the same puzzle. About half of the Vaults'
-  collections repeat an earlier one's words, and so do a few elsewhere.
+  collection, so a friend who follows your link gets the same puzzle. No two collections have the
+  same answer, and none can spell a word on the game's list of slurs and obscenities.
 - A creature's body shows its word's traits, so that a PEAR is green, with a cherry because it's
   edible and a shoot because it's a plant. The shapes of the bones are no clue.
 - Your progress, and a menagerie of the creatures that you've restored, are kept in the browser.
+  While that save can't be read, a message above the exhibits says so. The next move that's saved
+  sets the unread text aside, under "the-wrong-head.unread". A tab that was already open shows the
+  message too, but keeps its progress and saves that.
+- 563 rooms have had their first puzzle replaced, because it could spell a listed word or repeated a
+  lower number's answer. Such a room ignores the swaps and hints that were saved for the old puzzle,
+  and keeps its seal and its creatures. A replacement follows its wing's rules, except that in the
+  Vaults its bones may make words in as few as three ways, where the others need five.
 
 ## The rules, and how they're kept
 
@@ -35,6 +42,7 @@ been tampered with. The claims are in site/src/rules, mostly on `Puzzle`, `Game`
 
 - Every chunk is used exactly once, and keeps its role. A swap trades two bones and moves no others.
 - The exhibits start as built-in words with the originals' bones, and not one of them is right.
+- Whatever you swap, no skeleton spells a word on the rude list.
 - Every note and every hint is true of the originals. A note that names a bone is about the one
   skeleton that has that bone.
 - Going by the catalog's words and traits, only one grouping of the bones fits the notes. Notes stop
@@ -49,20 +57,23 @@ been tampered with. The claims are in site/src/rules, mostly on `Puzzle`, `Game`
   has nothing else.
 - Saving one collection's progress leaves the others' alone. A move is refused just when the saved
   game is no longer the one that you were looking at, because another tab has played on.
+- A saved game is only read back if it was played with the replacement that its room has now, or
+  with none if the room has none. A room that has none opens as it was left.
 - No move forgets a restored collection, replaces or removes a creature, or adds either one twice.
 - The next collection is the first one onward in its wing that hasn't been restored.
 
 ### Where the proofs stop
 
-- That the originals are built-in words, with no bone repeated, is checked each time that a puzzle
-  is made. It's proved that no puzzle gets past that check, but not that any puzzle is found.
-- They take the catalog as given. Reading it from its files is only tested, and so is the meaning of
-  "at least one of the finds".
+- That the originals are built-in words, with no bone repeated and nothing rude to spell, is checked
+  each time that a puzzle is made. It's proved that no puzzle gets past that check, but not that any
+  puzzle is found.
+- They take the catalog, the rude list and the replacements as given. Reading those from their files
+  is only tested, and so is the meaning of "at least one of the finds".
 - They cover the rules' functions. That the page calls the right one and draws its answer is only
   tested, and that includes restoring a collection only on a win.
 - A creature is known by its three chunks. That no word can be chunked in two ways is only tested.
-- They begin once the save has been read. If any of it is damaged, the museum opens empty without
-  saying why. A save that was edited to list something twice is shown as it is.
+- They begin once the save has been read. If any of it is damaged, none of it is used. A save that
+  was edited to list something twice is shown as it is.
 
 ### Only tested
 
@@ -72,7 +83,10 @@ functions. These are tried for all 2,500 collections:
 - A puzzle is found, and it's the one that was recorded, down to the order of its plinths and notes.
 - By the model's meaning of the notes, they leave just the originals.
 - The fewest swaps are those that a search of every position finds.
-- The bones can't spell anything on a short list of rude words.
+- The bones can't spell anything on the rude list, as the model reads it.
+- No two have the same originals, in any order.
+- A room has a replacement just if its first puzzle was rude or a repeat. Every other room has the
+  start, the answer and the notes that it had before there were replacements.
 
 And these are tried on samples, except where it says "every":
 
@@ -82,6 +96,8 @@ And these are tried on samples, except where it says "every":
 - Every word that can be an original wears the costume of each of its traits. Each plinth and each
   pen draws its own creature.
 - Following the hints solves a puzzle, and a game that was saved earlier opens as it was left.
+- A room with a replacement opens at its new start, with its seal, and is then saved as usual.
+- A damaged save is announced until a move has been saved, and a first visit has no message.
 - A tab whose move is refused shows the newer game.
 - Words of one family, such as bark, peel and rind, share their trait.
 - Dragging, touch, keys, saving and a phone's width.
@@ -91,21 +107,28 @@ And these are tried on samples, except where it says "every":
 The catalog's 3,900 or so words and their traits were written by hand, and no test can tell that a
 pear really is edible, or that its drawing looks like a cherry. If you know a word or a sense that
 the catalog lacks, you may find a second answer, which is refused. The placard shows what the
-catalog knows of each word, or says "not in the catalog". The bones can also spell rude words that
-the short list lacks.
+catalog knows of each word, or says "not in the catalog".
+
+The rude list, site/src/rules/data/unprintable.txt, is the limit: the bones can still spell a rude
+word that it lacks. It's in ROT13, and leaves out everyday words such as COOT, NIP and DIKE.
 
 A browser has no lock on its storage, so if two tabs save within a few milliseconds, one tab's move
-can be lost.
+can be lost. A tab that's still running the page from before the replacements doesn't know of them,
+so when it saves, the rooms that have one go back to their starts. Seals and creatures stay.
 
 ### Changing the puzzles
 
 A change to site/src/rules/data/traits.txt rewrites some notes, but moves no bones, so it's safe for
-links and saved games. The other lists there, the table of wings and the search all decide which
-skeletons have which number. After a change to those, old links and unfinished games could refer to
-other puzzles. So site/src/rules/dig.tests keeps two digests of each wing, one with the notes and
-one without, and fails if either has changed.
+links and saved games. The catalog's words, the specimens, the showpieces, avoided.txt, the table of
+wings and the search all decide which skeletons have which number. After a change to those, old
+links and unfinished games could refer to other puzzles. So site/src/rules/dig.tests keeps digests
+of each wing, with the notes and without, and fails if any has changed.
 
-REVIEWS.md has the questions that are open for the owner.
+To ban another word, add it to unprintable.txt and not to avoided.txt. The rooms that can spell it
+then have no puzzle, and the tests fail, until each has a new line in replacements.txt. This
+proposes the lines for one wing, and after adding them you'll need to renew that wing's digests:
+
+    stet eval site/src/rules/dig.tests -v 'lines_to_add(:gallery)'
 
 ## The code
 

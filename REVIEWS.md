@@ -21,27 +21,6 @@ collection, where no click took over 0.2 s. I broke none of the proved rules.
    should stay, since README.md says that at most one move is lost. All three were erased. I saw
    this in the test browser, with `is_heard: false`. Chromium's own tabs caught up in time.
 
-### For the owner to decide
-
-The cure for each of the first three would put other puzzles behind numbers that are in use, and so
-spoil some links and unfinished games.
-
-1. **Should collections repeat?** The Vaults' 500 rooms have only 243 different answers, and one
-   comes ten times. "Next collection" after Vaults 246 shows the same four words, with the same
-   answer. The Cabinet has 472 different answers, and the Gallery 498. The Vaults could have more
-   specimens, or fewer rooms.
-2. **Should the list of rude words be longer?** About 100 collections can spell a slur or an
-   obscenity that it lacks, and the placard then shows it in capitals. In the list's ROT13, Gallery
-   161 spells PYVG in two swaps, and Great Hall 13 can spell LVQ. Rotunda 63 opens on CEVPX.
-3. **Should the catalog have more words?** It lacks a few that would make a second answer, such as
-   TOCK in Cabinet 42 and BUB in Cabinet 257. Those that I found, in the Cabinet, were all marginal,
-   and the placard says "not in the catalog", so I'd leave it.
-4. **Should a damaged save be announced?** One bad value, such as a room numbered 501, opens an
-   empty museum with no word of why. The next move copies the old text to "the-wrong-head.unread",
-   which the page never offers back. I could only bring this about by editing the save.
-5. **Should Start over and Play again ask first?** Each drops the room's swaps at once, and Undo
-   doesn't bring them back. The seal and the creatures stay.
-
 The fix for the first bug changed no start or answer, but 1,595 collections have other notes now.
 Which senses of a word are everyday ones is my judgment, so a player may yet find one that's
 missing.
