@@ -17,8 +17,9 @@ Choose two heads, two middles or two tails to swap them, or drag a bone to anoth
 note has a tick while the exhibits agree with it. You win when every skeleton is a word in the
 museum's catalog and every note has its tick. The words may stand in any order.
 
-- **Catalog** lists every word that the bones can spell, and **Hint** names two bones that belong
-  together. A win with no hints in the fewest swaps is flawless. A swap that's undone isn't counted.
+- **Catalog** opens a worksheet of every word that the bones can spell, and **Hint** names two bones
+  that belong together. A win with no hints in the fewest swaps is flawless. A swap that's undone
+  isn't counted.
 - There are five wings of 500 collections, with three to six skeletons each. The address names the
   collection, so a friend who follows your link gets the same puzzle. No two collections have the
   same answer, and none can spell a word on the game's list of slurs and obscenities.
@@ -32,6 +33,39 @@ museum's catalog and every note has its tick. The words may stand in any order.
   lower number's answer. Such a room ignores the swaps and hints that were saved for the old puzzle,
   and keeps its seal and its creatures. A replacement follows its wing's rules, except that in the
   Vaults its bones may make words in as few as three ways, where the others need five.
+
+### The worksheet
+
+It shows each word's chunks and traits, with the notes and telegrams beside them, or above them on a
+phone. Each word has a button to cross it out and one to circle it, and pressing the same one again
+clears the mark. A circle dims the other words that share a bone with it. They keep their own marks,
+and can't be circled. A word is *left* if it's neither crossed out nor dimmed, and each head counts
+its words that are left. Until the win, a placard shows its word's mark. Marks move no bones, never
+stop a swap or a win, and count as neither swaps nor hints.
+
+**Explain a step** does the first of these that applies, and says which words it changed and why.
+
+1. It clears the alphabetically first mistake, which is a cross on an original or a circle on any
+   other word. Nothing else tells you whether a mark is right.
+2. It quotes the topmost note or telegram that rules out words that are left, and crosses them out.
+   Such a word has a bone that the note names, and on a plinth it would make the note disagree.
+3. It finds the first *need* that just one word left can meet, and circles that word, unless it's
+   circled already. Each bone needs a word, and so does each "At least one" note. The order is
+   heads, middles and tails, each alphabetically, and then those notes from the top.
+4. It finds the first need for which some words that are left can't meet it, and share a bone with
+   every word left that can. It crosses those out.
+
+Otherwise it changes nothing, and says that every word is circled, or that there's no simple step.
+
+- A step that changes a mark counts as one hint in the report, and adds no telegram. Its reason
+  stays on show until the room's game changes or the worksheet is closed.
+- Undo takes back only swaps, and Start over keeps the marks and the count of steps. **Clear marks**
+  keeps the count. Only Play again forgets it, and that clears the marks too.
+- After a win the worksheet can still be read, but its marks can't change and it takes no steps.
+- Marks and the count are saved for each room. Changing a mark is a move, so it's refused in a tab
+  that's behind, and a step that's refused explains nothing.
+- A saved mark is ignored if its word isn't on the worksheet, or if it's a circle that an earlier
+  circle dims. A word that's saved with both marks has the circle, if it can.
 
 ## The rules, and how they're kept
 
