@@ -1,11 +1,12 @@
 // The page's state: which collection is open, and what has been done to it.
 import router
 import storage
-import ./rules/bones { Swap }
+import ./rules/bones { Mount, Swap }
 import ./rules/creature
 import ./rules/dig { Collection, Number, Wing }
 import ./rules/game { Game, Progress }
 import ./rules/journal { Journal }
+import ./rules/worksheet { Mark, Marks, Worksheet }
 
 live store = storage.slot("the-wrong-head", Journal())
 pub live journal = @store.value
@@ -18,6 +19,7 @@ pub live collection = collection_in_address() else @resumed
 live puzzle = @collection.dig()
 live progress = @journal.progress_in(@collection)
 pub live game = Game(@puzzle, @progress)
+pub live sheet = Worksheet(@puzzle.start, @progress.marks)
 pub live can_undo = @game.swap_count > 0 and not @game.is_solved()
 live cast = creature.cast(@puzzle.start, @collection.number * Wing.all.size + Int(@collection.wing))
 pub live creatures = creatures_in(@game)
@@ -53,14 +55,26 @@ pub fn undo() {
   if @can_undo { save(@progress.undone(@puzzle)) }
 }
 
-// The hints are kept, since they can't be unseen.
-pub fn start_over() { save(Progress { hints: @progress.hints }) }
+// The marks are kept, and so are the hints, since they can't be unseen.
+pub fn start_over() { save(Progress { ..@progress, swaps: [] }) }
 
 pub fn play_again() { save(Progress {}) }
 
 pub fn ask_for_hint() {
   position = @game.next_hint() else return
   save(Progress { ..@progress, hints: @progress.hints + [position] })
+}
+
+// With none, this clears the word's mark.
+pub fn put_mark(word: Mount, mark: Mark?) {
+  if @game.is_solved() { return }
+  var after = copy @sheet
+  after.put(word, mark)
+  save(Progress { ..@progress, marks: after.saved() })
+}
+
+pub fn clear_marks() {
+  if not @game.is_solved() { save(Progress { ..@progress, marks: Marks {} }) }
 }
 
 // A tab that has missed another's save in this room loses its own move, and shows the newer game.

@@ -1,6 +1,6 @@
 import random
 import test_tabs { BrowserTab, css, open_blank_tab, open_tab }
-import ./helpers { verdicts, words }
+import ./helpers { circled, crossed, verdicts, words }
 import ./reader { labels_of, mounts_on, notes_on, open_collection }
 import ./rules/bones { Mount, Role }
 import ./rules/model
@@ -104,7 +104,7 @@ test "a hint in a tab that missed a save doesn't erase that game" {
   expect tab.texts(css(".telegram p")) == ["The middle U and the tail CK were found together."]
 }
 
-type Move = swap | winning_swap | undo | start_over | hint | play_again
+type Move = swap | winning_swap | undo | start_over | hint | play_again | mark | clear_marks
 
 test "no move in a tab that's behind changes the saved game, and the tab catches up" {
   set_time_limit(2m)
@@ -126,6 +126,8 @@ test "no move in a tab that's behind changes the saved game, and the tab catches
     :start_over => behind.click("Start over")
     :hint => behind.click("Hint")
     :play_again => behind.click("Play again")
+    :mark => helpers.on_worksheet(behind, ["Circle CRAB"])
+    :clear_marks => helpers.on_worksheet(behind, ["Clear marks"])
   }
 
   expect behind.stored(:local, "the-wrong-head") == newest
@@ -134,6 +136,45 @@ test "no move in a tab that's behind changes the saved game, and the tab catches
   // Now that it has caught up, its moves count again.
   behind.click("Undo")
   expect words(behind) == ["CLUB", "CROCK", "DAWN"]
+}
+
+// One swap and one hint in the first collection, as they were saved before there were marks.
+const saved_unmarked = `{"entries":[{"collection":{"wing":"cabinet","number":1},"progress":`
+  + `{"swaps":[{"role":"middle","from":1,"to":2}],"hints":[0]}}],"restored":[],"creatures":[]}`
+
+test "an older save opens unmarked, and a tab that missed a mark is refused its own" {
+  tab = open_blank_tab()
+  tab.store(:local, "the-wrong-head", saved_unmarked)
+  tab.visit("/")
+  expect words(tab) == ["CLUB", "CRACK", "DOWN"] and tab.count(css(".telegram")) == 1
+  tab.click("Catalog")
+  expect crossed(tab) == "" and circled(tab) == ""
+  tab.click("Cross out DOCK")
+  newest = tab.stored(:local, "the-wrong-head")
+
+  behind = open_blank_tab(browser: "other")
+  behind.store(:local, "the-wrong-head", saved_unmarked)
+  behind.visit("/")
+  behind.store(:local, "the-wrong-head", newest, is_heard: false)
+  behind.click("Catalog")
+  expect crossed(behind) == ""
+  behind.click("Circle CRAB")
+  expect crossed(behind) == "DOCK" and circled(behind) == ""
+  expect behind.stored(:local, "the-wrong-head") == newest
+}
+
+test "saved marks that couldn't have been made are ignored, and the rest of the save is used" {
+  marks = `"marks":{"crossed":["","hippopotamus","dock"],"circled":["club","crab","clawn"]},"hints"`
+  tab = open_blank_tab()
+  tab.store(:local, "the-wrong-head", saved_unmarked.replace(`"hints"`, marks))
+  tab.visit("/")
+  expect words(tab) == ["CLUB", "CRACK", "DOWN"] and tab.count(css("[role=alert]")) == 0
+  tab.click("Catalog")
+  expect crossed(tab) == "DOCK" and circled(tab) == "CLUB"
+
+  // The circle that was ignored doesn't come to life once nothing dims it.
+  tab.click("Circle CLUB")
+  expect crossed(tab) == "DOCK" and circled(tab) == ""
 }
 
 test "a tab whose saves have failed isn't taken to be behind, and saves it all when there's room" {

@@ -21,3 +21,28 @@ pub fn verdicts(tab: BrowserTab) -> List<Text> {
     tab.attribute(css(".notes .note:nth-child({i + 1}) .verdict"), "aria-label") else ""
   })
 }
+
+// The open worksheet's words that a screen reader is told are in one of these states.
+pub fn words_that_are(tab: BrowserTab, states: [Str]) -> Text {
+  (listed, told) = (tab.texts(css("dialog .word strong")), tab.texts(css("dialog .word .state")))
+  List
+    .filled_by(listed.size, i => i)
+    .filter(i => states.has(told[i]))
+    .map(i => copy listed[i])
+    .join(" ")
+}
+
+pub fn crossed(tab: BrowserTab) -> Text {
+  words_that_are(tab, ["crossed out", "crossed out and dimmed"])
+}
+
+pub fn circled(tab: BrowserTab) -> Text { words_that_are(tab, ["circled"]) }
+
+pub fn counts_left(tab: BrowserTab) -> List<Text> { tab.texts(css("dialog .heads header")) }
+
+// Opens the worksheet, presses these buttons in turn, and closes it.
+pub fn on_worksheet(tab: BrowserTab, buttons: [Str]) {
+  tab.click("Catalog")
+  for button in buttons { tab.click(button) }
+  tab.click("Close")
+}

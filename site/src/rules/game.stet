@@ -5,9 +5,10 @@ import ./bones { Mount, Swap, is_regrouping, is_same_grouping, swapped }
 import ./manners
 import ./notes { Note, fits }
 import ./puzzle { Puzzle }
+import ./worksheet { Marks }
 
 // What the player has done in one collection. A hint is a position in the puzzle's `joints`.
-pub data Progress { swaps: List<Swap> = [], hints: List<Size> = [] }
+pub data Progress { swaps: List<Swap> = [], hints: List<Size> = [], marks: Marks = Marks {} }
 Progress is Json
 
 pub type Game {
@@ -48,7 +49,7 @@ pub fn Game.new(take puzzle: Puzzle, progress: Progress) -> Game {
 
 // Takes back the last swap that was made, along with any impossible ones that were saved after it.
 pub fn Progress.undone(self, puzzle: Puzzle) -> Progress {
-  claim result.hints == @hints
+  claim result == Progress { ..self, swaps: result.swaps }
   claim result.swaps.size <= @swaps.size and result.swaps == @swaps[..result.swaps.size]
   claim if not is_same_grouping(mounts_after(@swaps, puzzle), puzzle.originals) {
     swaps_made(result.swaps, puzzle) == max(swaps_made(@swaps, puzzle) - 1, 0)

@@ -2,12 +2,11 @@
 import icons { Icon }
 import widgets/dialog
 
-pub view Folio(title: Str, on.close, children: view(), is_wide: Bool = false) {
-  <dialog.Dialog
-    class={if is_wide { "folio light wide" } else { "folio light" }}
-    aria-label={title}
-    on.close={on.close()}
-  >
+// A `full` sheet fills the window, and leaves the scrolling to what's in it.
+pub type Extent = narrow | wide | full
+
+pub view Folio(title: Str, on.close, children: view(), extent: Extent = :narrow) {
+  <dialog.Dialog class="folio light is-{extent.name}" aria-label={title} on.close={on.close()}>
     <header>
       <h2>{title}</h2>
       <button class="ghost icon" aria-label="Close" on.click={on.close()}>

@@ -7,7 +7,11 @@ import ./folio { Folio }
 pub view Menagerie(on.close) {
   live creatures = curator.journal.creatures.reversed()
 
-  <Folio title="The menagerie" is_wide={@creatures.size > 6} on.close={on.close()}>
+  <Folio
+    title="The menagerie"
+    extent={if @creatures.size > 6 { :wide } else { :narrow }}
+    on.close={on.close()}
+  >
     if @creatures.is_empty() {
       <p>"Nothing lives here yet. Restore a collection, and its creatures will move in."</p>
     } else {

@@ -63,6 +63,13 @@ h2 { margin: 0 0 0.3rem; font-size: 1.5rem; font-style: italic }
 
 @media (prefers-reduced-motion: reduce) { .note.telegram { animation: none } }
 
+/* On the worksheet, as many notes as possible stay in view. */
+.is-compact { padding: 0.5rem 0.6rem 0.3rem 1.4rem; box-shadow: none }
+.is-compact h2 { font-size: 1.1rem }
+.is-compact .note { padding-block: 0.2rem }
+.is-compact .note:not(.telegram) small { display: none }
+.is-compact .note p { font-size: 0.92rem; line-height: 1.3 }
+
 /* On a phone, the notes have to share the screen with the skeletons. */
 @media (max-width: 52rem) {
   .notebook { padding: 0.5rem 0.7rem 0.4rem 1.4rem }

@@ -14,8 +14,8 @@ const places: List<Text> = [
   "after the landslip",
 ]
 
-pub view Notebook() {
-  <section class="notebook light" aria-label="Field notes">
+pub view Notebook(is_compact: Bool = false) {
+  <section class="notebook light" class.is-compact={is_compact} aria-label="Field notes">
     <h2>"Field notes"</h2>
     <ol
       class="notes"

@@ -1,18 +1,114 @@
-.heads { display: grid; grid-template-columns: repeat(auto-fit, minmax(7.5rem, 1fr)); gap: 1rem }
-h3 { margin: 0 0 0.4rem; font-size: 1.15rem }
+/* The words and the notes scroll by themselves, so that neither takes the other out of view. */
+.worksheet {
+  display: grid;
+  flex: 1;
+  grid-template:
+    "words evidence" minmax(0, 1fr)
+    "actions evidence" auto
+    / minmax(0, 1fr) 19rem;
+  gap: 0.5rem 0.8rem;
+  min-height: 0;
+}
+
+.evidence, .words { position: relative; overflow-y: auto; overscroll-behavior: contain }
+.evidence { grid-area: evidence; overflow-x: hidden }
+.words { grid-area: words; scroll-padding-top: 2.5rem }
+.words > p { margin: 0 0 0.2rem; font-style: italic; color: var(--pencil) }
+
+.actions {
+  display: flex;
+  grid-area: actions;
+  gap: 0.5rem;
+  padding-top: 0.5rem;
+  border-top: 3px double #8a6d35;
+}
+
+.actions button { color: var(--ink); background: #7c62381f; border: 1px solid #8a6d35 }
+.actions button:enabled:hover { background: #7c623844 }
+
+.heads {
+  --least: 8.6rem;
+  display: grid;
+  grid-template-columns: repeat(auto-fit, minmax(var(--least), 1fr));
+  gap: 0.5rem;
+}
+
+.has-long-words { --least: 11rem }
+
+header {
+  position: sticky;
+  top: 0;
+  z-index: 1;
+  display: flex;
+  align-items: baseline;
+  gap: 0.5rem;
+  padding-block: 0.3rem;
+  background: var(--paper);
+  border-bottom: 1px solid var(--pencil);
+}
+
+h3 { margin: 0; font-size: 1.15rem }
 .tag { box-shadow: 0 0 0 1px #33261a55 }
 ul { margin: 0; padding: 0; list-style: none }
 
-li {
-  display: flex;
-  flex-wrap: wrap;
-  align-items: baseline;
-  gap: 0 0.45rem;
+.word {
+  position: relative;
+  display: grid;
+  grid-template-columns: minmax(0, 1fr) auto;
+  align-items: center;
   margin: 0;
-  padding: 0.2rem 0;
-  line-height: 1.25;
-  border-top: 1px solid #7c623840;
+  padding: 0.15rem 0;
+  border-bottom: 1px solid #7c623840;
 }
 
-strong { letter-spacing: 0.06em }
-small { font-style: italic; color: var(--pencil) }
+small { grid-column: 1 / -1; padding-left: 0.25rem; line-height: 1.15; font-style: italic; color: var(--pencil) }
+
+.chunks {
+  position: relative;
+  display: flex;
+  justify-self: start;
+  gap: 1px;
+  padding: 2px;
+  font-size: 0.92rem;
+  border: 2px solid transparent;
+  border-radius: 1rem;
+}
+
+.chunks .tag { min-width: 1.2em; padding-inline: 0.2em; letter-spacing: 0 }
+
+/* Each state has a shape of its own: a ring, a line through the word, or dashes around its chunks. */
+.is-circled .chunks { border-color: var(--ink) }
+.is-crossed .chunks::after { content: ""; position: absolute; inset: 50% 0 auto; border-top: 2px solid var(--ink); rotate: -5deg }
+.is-crossed .tag, .is-dimmed .tag { color: var(--pencil); background: none; font-weight: 400 }
+.is-dimmed .tag { font-style: italic; box-shadow: none; outline: 1px dashed; outline-offset: -1px }
+
+.marks { display: flex; grid-area: 1 / 2 }
+
+.marks button {
+  display: grid;
+  place-items: center;
+  width: 1.65rem;
+  height: 1.65rem;
+  min-height: 0;
+  padding: 0;
+  color: var(--pencil);
+  border-radius: 4px;
+  outline-offset: -2px;
+  touch-action: manipulation;
+}
+
+.marks button[aria-pressed="true"] { color: var(--paper); background: var(--ink) }
+
+@media (hover: hover) {
+  .marks button[aria-pressed="false"]:enabled:hover { background: #7c623833 }
+}
+
+@media (pointer: coarse), (max-width: 52rem) {
+  .heads { --least: 10.2rem }
+  .has-long-words { --least: 13rem }
+  .marks button { width: 2.4rem; height: 2.4rem }
+}
+
+@media (max-width: 52rem) and (orientation: portrait) {
+  .worksheet { grid-template: "evidence" fit-content(32%) "words" minmax(0, 1fr) "actions" auto / minmax(0, 1fr) }
+}

@@ -1,35 +1,106 @@
-// The catalog's entries for this collection, so that nobody has to guess which words count.
+// The catalog's entries for this collection, as a worksheet on which to mark them.
+import icons { Icon }
 import ../curator
-import ../rules/bones { Mount }
-import ../rules/groupings
+import ../rules/bones { Chunk, Mount, Role }
+import ../rules/worksheet { Mark }
 import ./folio { Folio }
+import ./notebook { Notebook }
 
 pub view WordList(on.close) {
   // The order is alphabetical, since the order of the originals would give them away.
-  live start = curator.game.puzzle.start
-  live heads = @start.map(mount => mount.head).sorted()
+  live heads = curator.game.puzzle.start.map(mount => mount.head).sorted()
 
-  <Folio title="The catalog" is_wide={@start.size > 4} on.close={on.close()}>
-    <p>"These are all the words that the museum knows for these bones."</p>
-    <div class="heads">
-      for head in @heads {
-        <section>
-          <h3><span class="tag head">{head.upper_ascii()}</span></h3>
-          <ul>
-            for word in groupings.words_headed(head, @start).sorted_by(it => it.spelling())
-                key word {
-              <Word word={word}/>
-            }
-          </ul>
-        </section>
-      }
+  <Folio title="The catalog" extent={:full} on.close={on.close()}>
+    <div class="worksheet">
+      <div class="actions">
+        <button disabled={curator.game.is_solved()} on.click={curator.clear_marks()}>
+          <Icon name={icons.eraser}/>
+          "Clear marks"
+        </button>
+      </div>
+      <div class="evidence" role="group" aria-label="Notes and telegrams" tabindex="0">
+        <Notebook is_compact/>
+      </div>
+      <div class="words">
+        <p>
+          "These are all the words that the museum knows for these bones. Press a mark again to clear it."
+        </p>
+        <div class="heads" class.has-long-words={curator.collection.wing.has_long_words()}>
+          for head in @heads {
+            <Column head={head}/>
+          }
+        </div>
+      </div>
     </div>
   </Folio>
 }
 
+view Column(head: Chunk) {
+  live words = curator.sheet.words.filter(word => word.head == head)
+
+  <section>
+    <header>
+      <h3><span class="tag head">{head.upper_ascii()}</span></h3>
+      <span class="left">"{@words.count(word => curator.sheet.is_left(word))} left"</span>
+    </header>
+    <ul>
+      for word in @words key word {
+        <Word word={word}/>
+      }
+    </ul>
+  </section>
+}
+
 view Word(word: Mount) {
-  <li>
-    <strong>{word.spelling().upper_ascii()}</strong>
+  live mark = curator.sheet.mark_on(word)
+  live is_dimmed = curator.sheet.is_dimmed(word)
+
+  <li
+    class="word"
+    class.is-crossed={@mark == :cross}
+    class.is-circled={@mark == :circle}
+    class.is-dimmed={@is_dimmed}
+  >
+    <strong class="sr-only">{word.spelling().upper_ascii()}</strong>
+    <span class="chunks">
+      for role in Role.all {
+        <b class="tag {role.name}">{word.letters(role).upper_ascii()}</b>
+      }
+    </span>
     <small>{word.traits().map(kind => kind.label).join(", ")}</small>
+    <span id="state-{word.spelling()}" class="state sr-only">{state(@mark, @is_dimmed)}</span>
+    <div class="marks">
+      <Toggle word={word} mark={:cross} verb="Cross out"><Icon name={icons.x}/></Toggle>
+      <Toggle word={word} mark={:circle} verb="Circle" is_barred={@is_dimmed}>
+        <Icon name={if @is_dimmed { icons.ban } else { icons.circle }}/>
+      </Toggle>
+    </div>
   </li>
+}
+
+// Pressing it again clears the mark. A player who scrolls the next word under their finger means
+// that quick press too.
+view Toggle(word: Mount, mark: Mark, verb: Str, children: view(), is_barred: Bool = false) {
+  live is_on = curator.sheet.mark_on(word) == mark
+
+  <button
+    class="plain"
+    aria-label="{verb} {word.spelling().upper_ascii()}"
+    aria-describedby="state-{word.spelling()}"
+    aria-pressed={@is_on}
+    data-allow-double-press=""
+    disabled={is_barred or curator.game.is_solved()}
+    on.click={curator.put_mark(word, if @is_on { none } else { mark })}
+  >
+    children()
+  </button>
+}
+
+// What a screen reader is told. A word that's circled is never dimmed.
+table state(mark: Mark?, is_dimmed: Bool) -> Str {
+  some(:circle) | _     => "circled"
+  some(:cross)  | false => "crossed out"
+  some(:cross)  | true  => "crossed out and dimmed"
+  none          | true  => "dimmed"
+  none          | false => "left"
 }

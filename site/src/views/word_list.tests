@@ -1,0 +1,140 @@
+import test_tabs { BoundingBox, BrowserTab, css, open_blank_tab, open_tab }
+import ../helpers { circled, counts_left, crossed, on_worksheet, swap, words, words_that_are }
+
+with test_tabs
+
+test "the worksheet shows each word's chunks, how many are left, and the notes and telegrams" {
+  tab = open_tab("/")
+  tab.click("Hint")
+  notes = tab.texts(css(".note p"))
+  tab.click("Catalog")
+  expect tab.texts(css("dialog .word .tag"))[..9]
+    == ["CL", "A", "CK", "CL", "O", "CK", "CL", "O", "WN"]
+  expect counts_left(tab) == ["CL 5 left", "CR 4 left", "D 6 left"]
+  expect notes.size == 4 and tab.texts(css("dialog .note p")) == notes
+}
+
+test "a circle dims the words that share a bone with it, and those can't be circled" {
+  tab = open_tab("/")
+  tab.click("Catalog")
+  tab.click("Cross out DUCK")
+  tab.click("Circle CLUB")
+  expect crossed(tab) == "DUCK" and circled(tab) == "CLUB"
+  dimmed = "CLACK CLOCK CLOWN CLUCK CRAB DAB DUB DUCK"
+  expect words_that_are(tab, ["dimmed", "crossed out and dimmed"]) == dimmed
+  expect tab.texts(css(".is-dimmed strong")).join(" ") == dimmed
+  expect tab.texts(css(".is-crossed strong, .is-circled strong")) == ["CLUB", "DUCK"]
+  expect tab.is_disabled("Circle CRAB") and tab.is_enabled("Circle CRACK")
+  expect counts_left(tab) == ["CL 1 left", "CR 3 left", "D 3 left"]
+
+  // A dimmed word can still gain a cross or lose one.
+  tab.click("Cross out DUCK")
+  tab.click("Cross out CRAB")
+  tab.click("Circle CLUB")
+  expect crossed(tab) == "CRAB" and counts_left(tab) == ["CL 5 left", "CR 3 left", "D 6 left"]
+}
+
+test "the keyboard crosses a word out, circles it and clears it, and keeps its place" {
+  tab = open_tab("/")
+  tab.click("Catalog")
+  tab.press_in("Cross out DOCK", "enter")
+  expect crossed(tab) == "DOCK" and tab.attribute("Cross out DOCK", "aria-pressed") == "true"
+  tab.press("tab")
+  tab.press("space")
+  expect crossed(tab) == "" and circled(tab) == "DOCK"
+  expect tab.attribute("Cross out DOCK", "aria-pressed") == "false"
+  tab.press("space")
+  expect crossed(tab) == "" and circled(tab) == "" and tab.is_focused("Circle DOCK")
+}
+
+test "wrong marks don't spoil a flawless win, which freezes them until Play again" {
+  tab = open_tab("/")
+  on_worksheet(tab, ["Cross out DUCK", "Circle CLUB"])
+  expect words(tab) == ["CLUB", "CROCK", "DAWN"] and tab.is_disabled("Undo")
+  helpers.solve_first_collection(tab)
+  expect tab.texts(css(".report h2")) == ["A flawless restoration!"]
+  tab.click("Catalog")
+  expect crossed(tab) == "DUCK" and circled(tab) == "CLUB"
+  expect tab.count(css(".worksheet button:enabled")) == 0
+
+  tab.click("Close")
+  tab.click("Play again")
+  tab.click("Catalog")
+  expect crossed(tab) == "" and circled(tab) == "" and tab.is_enabled("Circle CLUB")
+}
+
+test "marks outlast Undo, Start over and a reload, and Clear marks clears just this room's" {
+  tab = open_tab("/")
+  swap(tab, "head CL", "head D")
+  on_worksheet(tab, ["Cross out DOCK", "Circle CRAB"])
+  tab.click("Undo")
+  expect words(tab) == ["CLUB", "CROCK", "DAWN"]
+  swap(tab, "head CL", "head D")
+  tab.click("Start over")
+  tab.reload()
+  tab.click("Catalog")
+  expect crossed(tab) == "DOCK" and circled(tab) == "CRAB"
+
+  tab.visit("/?wing=cabinet&number=2")
+  on_worksheet(tab, ["Circle PEAR"])
+  tab.visit("/?wing=cabinet&number=1")
+  swap(tab, "head CL", "head D")
+  tab.click("Catalog")
+  tab.click("Clear marks")
+  expect counts_left(tab) == ["CL 5 left", "CR 4 left", "D 6 left"]
+  expect words(tab) == ["DUB", "CROCK", "CLAWN"]
+  tab.visit("/?wing=cabinet&number=2")
+  tab.click("Catalog")
+  expect crossed(tab) == "" and circled(tab) == "PEAR"
+}
+
+fn is_inside(inner: BoundingBox, outer: BoundingBox) -> Bool {
+  inner.x >= outer.x - 1.0
+    and inner.y >= outer.y - 1.0
+    and inner.x + inner.width <= outer.x + outer.width + 1.0
+    and inner.y + inner.height <= outer.y + outer.height + 1.0
+}
+
+// Whether all of the box is on the screen, in the part of its pane that isn't scrolled away.
+fn is_in_view(tab: BrowserTab, box: BoundingBox, pane: Str, width: F64) -> Bool {
+  is_inside(box, tab.bounding_box(css(pane)))
+    and is_inside(box, BoundingBox { x: 0.0, y: 0.0, width, height: 800.0 })
+}
+
+const most_words = "/?wing=rotunda&number=419"
+
+test "on a laptop, all the notes stay in view beside any word that's being marked" {
+  set_time_limit(6m)
+  tab = open_tab(most_words)
+  tab.resize(1280, 800)
+  tab.click("Catalog")
+  listed = tab.texts(css("dialog .word strong"))
+  expect listed.size == 101 and tab.count(css("dialog .note")) == 11
+  notes = tab.bounding_box(css("dialog .notes"))
+  expect is_in_view(tab, notes, ".evidence", 1280.0)
+  for word in listed {
+    tab.click("Cross out {word}")
+    expect tab.bounding_box(css("dialog .notes")) == notes
+  }
+
+  expect crossed(tab) == listed.join(" ")
+  expect not tab.bounding_box(css(".evidence")).overlaps(tab.bounding_box(css("dialog .words")))
+}
+
+test "on a phone, the notes can be read and every word marked by touch, with no sideways scroll" {
+  set_time_limit(6m)
+  tab = open_blank_tab()
+  tab.add_touch_screen()
+  tab.resize(390, 800)
+  tab.visit(most_words)
+  tab.tap("Catalog")
+  listed = tab.texts(css("dialog .word strong"))
+  for word in listed { tab.tap("Cross out {word}") }
+  tab.tap("Circle RUT")
+  expect crossed(tab) == listed[..100].join(" ") and circled(tab) == "RUT"
+  expect not tab.overflows_horizontally(css("html, dialog, .evidence, dialog .words"))
+
+  expect is_in_view(tab, tab.bounding_box(css("dialog .note:first-child")), ".evidence", 390.0)
+  tab.scroll_by(css(".evidence"), 0.0, 1000.0)
+  expect is_in_view(tab, tab.bounding_box(css("dialog .note:last-child")), ".evidence", 390.0)
+}
