@@ -22,7 +22,7 @@ pub view Exhibit(creature: Creature, plinth: Int) {
       }
       if @is_solved { <div class="revived"><Beast creature={creature}/></div> }
     </div>
-    <Placard creature={creature} is_restored={@is_solved}/>
+    <Placard creature={creature} is_restored={@is_solved} mark={curator.sheet.mark_on(creature.mount)}/>
   </li>
 }
 

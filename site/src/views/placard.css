@@ -24,4 +24,13 @@
 strong { font-size: clamp(0.88rem, 5.4cqi, 1.35rem); letter-spacing: 0.14em }
 small { font-size: clamp(0.72rem, 3.4cqi, 0.9rem); font-style: italic; color: inherit }
 
+/* The worksheet's mark is drawn over the word, as it is there. */
+.name { position: relative; justify-self: center }
+.name:has(.mark) { margin-inline: 0.4rem }
+.mark { position: absolute; color: #8c1d0e }
+.is-circle { inset: -0.15rem -0.45rem -0.1rem -0.55rem; border: 2px solid; border-radius: 1rem }
+.is-cross { inset: 50% -0.3rem auto }
+.is-cross::before, .is-cross::after { content: ""; position: absolute; inset: 0 0 auto; border-top: 1px solid; rotate: -14deg }
+.is-cross::after { rotate: 14deg }
+
 .is-unknown { color: #d9c6ae; background: #2a190e; border: 1px dashed #8b6f55 }

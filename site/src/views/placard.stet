@@ -2,13 +2,23 @@
 import ../rules/bones { Mount }
 import ../rules/creature { Creature }
 import ../rules/names
+import ../rules/worksheet { Mark }
 
-pub view Placard(creature: Creature, is_restored: Bool) {
+pub view Placard(creature: Creature, is_restored: Bool, mark: Mark?) {
   mount = creature.mount
 
   <div class="plinth">
     <div class="placard" class.is-unknown={not mount.is_word()}>
-      <strong>{mount.spelling().upper_ascii()}</strong>
+      <div class="name">
+        <strong>{mount.spelling().upper_ascii()}</strong>
+        if mark is some(made) and not is_restored {
+          <span
+            class="mark is-{made.name}"
+            role="img"
+            aria-label={if made == :circle { "Circled" } else { "Crossed out" }}
+          ></span>
+        }
+      </div>
       <small>
         if is_restored { {names.latin_name(creature)} } else { {description(mount)} }
       </small>
