@@ -58,6 +58,17 @@ pub fn Note.bones(self) -> List<Bone> {
   }
 }
 
+// Whether the word has a bone that the note names, and on a plinth would make the note disagree.
+pub fn Note.rules_out(self, word: Mount) -> Bool {
+  @bones().any(bone => word.has(bone)) and not @is_true_of([word])
+}
+
+// That one plinth settles it, whatever stands on the others.
+pub proof fn one_plinth_settles_it(note: Note, word: Mount, mounts: [Mount]) {
+  require bones.has_no_repeats(mounts) and mounts.has(word)
+  claim note.rules_out(word) == (note.bones().any(bone => word.has(bone)) and not note.is_true_of(mounts))
+}
+
 // The player's goal: every mount is a built-in word, and they agree with every note.
 pub fn fits(mounts: [Mount], notes: [Note]) -> Bool {
   mounts.all(mount => mount.is_word()) and notes.all(note => note.is_true_of(mounts))

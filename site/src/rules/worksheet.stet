@@ -10,7 +10,16 @@ pub type Mark = cross | circle
 pub data Marks { crossed: List<Text> = [], circled: List<Text> = [] }
 Marks is Json
 
-pub type Worksheet { pub readonly words: List<Mount>, marks: Map<Mount, Mark> }
+pub type Worksheet {
+  pub readonly skeletons: List<Mount>,
+  pub readonly words: List<Mount>,
+  marks: Map<Mount, Mark>,
+}
+  // It has each word that the bones can spell, once, and has nothing else.
+  claim every word: Mount {
+    @words.has(word) == (word.is_word() and are_bones_in([word], @skeletons))
+  }
+  claim @words.all_distinct(word => word)
   claim every word, _ in @marks { @words.has(word) }
   // No two circled words share a bone.
   claim every word, mark in @marks {
@@ -21,17 +30,14 @@ pub type Worksheet { pub readonly words: List<Mount>, marks: Map<Mount, Mark> }
 
 // Makes each saved mark again, apart from any that couldn't have been made.
 pub fn Worksheet.new(skeletons: [Mount], saved: Marks) -> Worksheet {
-  claim every word: Mount {
-    result.words.has(word) == (word.is_word() and are_bones_in([word], skeletons))
-  }
-
-  claim if has_no_repeats(skeletons) { result.words.all_distinct(word => word) }
+  require has_no_repeats(skeletons)
+  claim result.skeletons == skeletons
 
   // The order is alphabetical, so that it's no clue.
   words = skeletons
     .flat_map(skeleton => groupings.words_headed(skeleton.head, skeletons))
     .sorted_by(word => word.spelling())
-  var sheet = Worksheet { words, marks: Map() }
+  var sheet = Worksheet { skeletons, words, marks: Map() }
   for spelling in saved.crossed { sheet.mark_spelled(spelling, :cross) }
   for spelling in saved.circled { sheet.mark_spelled(spelling, :circle) }
   sheet
@@ -69,7 +75,7 @@ pub fn Worksheet.put(edit self, word: Mount, mark: Mark?) {
   spec is_allowed = old @words.has(word) and not (mark == :circle and old @is_dimmed(word))
   claim if is_allowed { @mark_on(word) == mark } else { identical(self, old self) }
   claim every other: Mount { other == word or @mark_on(other) == old @mark_on(other) }
-  claim @words == old @words
+  claim @skeletons == old @skeletons and @words == old @words
 
   if not @words.has(word) or (mark == :circle and @is_dimmed(word)) { return }
   if mark is some(made) { @marks[word] = made } else { _ = @marks.swap_remove(word) }
