@@ -58,7 +58,7 @@ stop a swap or a win, and count as neither swaps nor hints.
 Otherwise it changes nothing, and says that every word is circled, or that there's no simple step.
 
 - A step that changes a mark counts as one hint in the report, and adds no telegram. Its reason
-  stays on show until the room's game changes or the worksheet is closed.
+  stays on show until the next move, or a reload.
 - Undo takes back only swaps, and Start over keeps the marks and the count of steps. **Clear marks**
   keeps the count. Only Play again forgets it, and that clears the marks too.
 - After a win the worksheet can still be read, but its marks can't change and it takes no steps.

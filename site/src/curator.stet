@@ -6,6 +6,7 @@ import ./rules/creature
 import ./rules/dig { Collection, Number, Wing }
 import ./rules/game { Game, Progress }
 import ./rules/journal { Journal }
+import ./rules/steps
 import ./rules/worksheet { Mark, Marks, Worksheet }
 
 live store = storage.slot("the-wrong-head", Journal())
@@ -20,9 +21,17 @@ live puzzle = @collection.dig()
 live progress = @journal.progress_in(@collection)
 pub live game = Game(@puzzle, @progress)
 pub live sheet = Worksheet(@puzzle.start, @progress.marks)
+pub live help_count = @game.hints.size + @progress.steps
 pub live can_undo = @game.swap_count > 0 and not @game.is_solved()
 live cast = creature.cast(@puzzle.start, @collection.number * Wing.all.size + Int(@collection.wing))
 pub live creatures = creatures_in(@game)
+
+// A step's reason is only shown with the game that the step led to. So it goes once another tab has
+// played on, and a step that was refused gives nothing away.
+data Explained { step: steps.Step, collection: Collection, progress: Progress }
+
+var explained: Explained? = none
+pub live latest_step = if @explained is some(it) and it.collection == @collection and it.progress == @progress { some(it.step) } else { none }
 
 fn creatures_in(played: Game) -> List<creature.Creature> {
   played.mounts.map(mount => creature.assemble(mount, @cast))
@@ -55,7 +64,7 @@ pub fn undo() {
   if @can_undo { save(@progress.undone(@puzzle)) }
 }
 
-// The marks are kept, and so are the hints, since they can't be unseen.
+// The marks are kept, and so are the hints and the steps, since they can't be unseen.
 pub fn start_over() { save(Progress { ..@progress, swaps: [] }) }
 
 pub fn play_again() { save(Progress {}) }
@@ -77,11 +86,25 @@ pub fn clear_marks() {
   if not @game.is_solved() { save(Progress { ..@progress, marks: Marks {} }) }
 }
 
+pub fn explain_a_step() {
+  if @game.is_solved() { return }
+  var marked = copy @sheet, after = copy @progress
+  step = steps.take_step(edit marked, @game)
+  if step.changes_a_mark() {
+    after.marks = marked.saved()
+    after.steps += 1
+    save(after)
+  }
+
+  @explained = Explained { step, collection: @collection, progress: after }
+}
+
 // A tab that has missed another's save in this room loses its own move, and shows the newer game.
 fn save(after: Progress) {
   (open, seen) = (@collection, @progress)
   played = Game(@puzzle, after)
   on_show = creatures_in(played)
+  @explained = none
   @store.change(it => {
     is_written = it.write(open, seen, after)
     if is_written and played.is_solved() {

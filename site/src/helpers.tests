@@ -46,3 +46,14 @@ pub fn on_worksheet(tab: BrowserTab, buttons: [Str]) {
   for button in buttons { tab.click(button) }
   tab.click("Close")
 }
+
+// What the open worksheet shows and announces of the latest step.
+pub fn reason(tab: BrowserTab) -> Text { tab.texts(css("dialog [role=status] p")).join("") }
+
+// Takes this many steps, and returns the reason for each.
+pub fn explain(tab: BrowserTab, count: Int) -> List<Text> {
+  List.filled_by(count, _ => {
+    tab.click("Explain a step")
+    reason(tab)
+  })
+}

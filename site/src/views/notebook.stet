@@ -46,7 +46,7 @@ view Entry(note: Note, dateline: Str, is_hint: Bool = false) {
   </li>
 }
 
-view Wording(note: Note) {
+pub view Wording(note: Note) {
   match note {
     :together(first, second) => {
       "The " <Mention bone={first}/> " and the " <Mention bone={second}/> " were found together."
@@ -67,7 +67,7 @@ view Wording(note: Note) {
   }
 }
 
-view Mention(bone: Bone) {
+pub view Mention(bone: Bone) {
   <span class="mention">
     "{bone.role.name} " <b class="tag {bone.role.name}">{bone.letters.upper_ascii()}</b>
   </span>

@@ -13,14 +13,14 @@ pub view Report() {
 
   <section class="report" aria-label="Result">
     <h2 tabindex="-1" autofocus>
-      if @game.swap_count == @fewest and @game.hints.is_empty() {
+      if @game.swap_count == @fewest and curator.help_count == 0 {
         <Icon name={icons.award}/>
         "A flawless restoration!"
       } else {
         "Restored!"
       }
     </h2>
-    <p>{summary(@game.swap_count, @game.hints.size, @fewest)}</p>
+    <p>{summary(@game.swap_count, curator.help_count, @fewest)}</p>
     if curator.journal.next_in(here.wing, after: here.number) is some(next) {
       <a class="button primary" href={curator.link_to(next)}>
         "Next collection"

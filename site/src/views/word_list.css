@@ -15,16 +15,18 @@
 .words { grid-area: words; scroll-padding-top: 2.5rem }
 .words > p { margin: 0 0 0.2rem; font-style: italic; color: var(--pencil) }
 
+/* A reason appears above the buttons, so that it moves neither them nor the words. */
 .actions {
   display: flex;
+  flex-direction: column-reverse;
   grid-area: actions;
-  gap: 0.5rem;
   padding-top: 0.5rem;
   border-top: 3px double #8a6d35;
 }
 
-.actions button { color: var(--ink); background: #7c62381f; border: 1px solid #8a6d35 }
-.actions button:enabled:hover { background: #7c623844 }
+.buttons { display: flex; flex-wrap: wrap; gap: 0.5rem }
+.buttons button { color: var(--ink); background: #7c62381f; border: 1px solid #8a6d35 }
+.buttons button:enabled:hover { background: #7c623844 }
 
 .heads {
   --least: 8.6rem;
@@ -53,36 +55,36 @@ ul { margin: 0; padding: 0; list-style: none }
 
 .word {
   position: relative;
-  display: grid;
-  grid-template-columns: minmax(0, 1fr) auto;
+  display: flex;
+  flex-wrap: wrap;
   align-items: center;
   margin: 0;
   padding: 0.15rem 0;
   border-bottom: 1px solid #7c623840;
 }
 
-small { grid-column: 1 / -1; padding-left: 0.25rem; line-height: 1.15; font-style: italic; color: var(--pencil) }
+small { padding-left: 0.35rem; line-height: 1.15; font-style: italic; color: var(--pencil) }
 
 .chunks {
   position: relative;
   display: flex;
-  justify-self: start;
   gap: 1px;
   padding: 2px;
-  font-size: 0.92rem;
+  font-size: 0.87rem;
   border: 2px solid transparent;
   border-radius: 1rem;
 }
 
 .chunks .tag { min-width: 1.2em; padding-inline: 0.2em; letter-spacing: 0 }
 
-/* Each state has a shape of its own: a ring, a line through the word, or dashes around its chunks. */
+/* Each state has a shape of its own: a ring, a line through the word, or dashes around its chunks.
+   None changes the word's size, so a mark never moves the rows. */
 .is-circled .chunks { border-color: var(--ink) }
 .is-crossed .chunks::after { content: ""; position: absolute; inset: 50% 0 auto; border-top: 2px solid var(--ink); rotate: -5deg }
-.is-crossed .tag, .is-dimmed .tag { color: var(--pencil); background: none; font-weight: 400 }
-.is-dimmed .tag { font-style: italic; box-shadow: none; outline: 1px dashed; outline-offset: -1px }
+.is-crossed .tag, .is-dimmed .tag { color: var(--pencil); background: none }
+.is-dimmed .tag { box-shadow: none; outline: 1px dashed; outline-offset: -1px }
 
-.marks { display: flex; grid-area: 1 / 2 }
+.marks { display: flex; order: -1 }
 
 .marks button {
   display: grid;

@@ -5,6 +5,7 @@ import ../rules/bones { Chunk, Mount, Role }
 import ../rules/worksheet { Mark }
 import ./folio { Folio }
 import ./notebook { Notebook }
+import ./reason { Reason }
 
 pub view WordList(on.close) {
   // The order is alphabetical, since the order of the originals would give them away.
@@ -12,12 +13,7 @@ pub view WordList(on.close) {
 
   <Folio title="The catalog" extent={:full} on.close={on.close()}>
     <div class="worksheet">
-      <div class="actions">
-        <button disabled={curator.game.is_solved()} on.click={curator.clear_marks()}>
-          <Icon name={icons.eraser}/>
-          "Clear marks"
-        </button>
-      </div>
+      <Actions/>
       <div class="evidence" role="group" aria-label="Notes and telegrams" tabindex="0">
         <Notebook is_compact/>
       </div>
@@ -33,6 +29,33 @@ pub view WordList(on.close) {
       </div>
     </div>
   </Folio>
+}
+
+// These come before the words, so that the keyboard reaches them without passing every word.
+view Actions() {
+  // A reason is drawn afresh at each press, so that it's announced even if it's the same.
+  var presses = 0
+
+  fn explain() {
+    @presses += 1
+    curator.explain_a_step()
+  }
+
+  <div class="actions">
+    <div class="buttons">
+      <button disabled={curator.game.is_solved()} on.click={explain()}>
+        <Icon name={icons.footprints}/>
+        "Explain a step"
+      </button>
+      <button disabled={curator.game.is_solved()} on.click={curator.clear_marks()}>
+        <Icon name={icons.eraser}/>
+        "Clear marks"
+      </button>
+    </div>
+    <div role="status">
+      if curator.latest_step is some(step) { <Reason key={@presses} step={step}/> }
+    </div>
+  </div>
 }
 
 view Column(head: Chunk) {

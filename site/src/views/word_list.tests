@@ -138,3 +138,17 @@ test "on a phone, the notes can be read and every word marked by touch, with no 
   tab.scroll_by(css(".evidence"), 0.0, 1000.0)
   expect is_in_view(tab, tab.bounding_box(css("dialog .note:last-child")), ".evidence", 390.0)
 }
+
+test "each step's reason is in view, and its button stays put, however far the words are scrolled" {
+  set_time_limit(3m)
+  width = each(1280, 390)
+  tab = open_tab(most_words)
+  tab.resize(width, 800)
+  tab.click("Catalog")
+  tab.scroll_by(css("dialog .words"), 0.0, 5000.0)
+  button = tab.bounding_box("Explain a step")
+  while helpers.explain(tab, 1) != ["Every word is circled. Now swap the bones."] {
+    expect is_in_view(tab, tab.bounding_box(css(".reason")), "dialog", F64(width))
+    expect tab.bounding_box("Explain a step") == button
+  }
+}
