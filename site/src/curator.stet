@@ -31,7 +31,14 @@ pub live creatures = creatures_in(@game)
 data Explained { step: steps.Step, collection: Collection, progress: Progress }
 
 var explained: Explained? = none
-pub live latest_step = if @explained is some(it) and it.collection == @collection and it.progress == @progress { some(it.step) } else { none }
+
+pub live latest_step = if @explained is some(it)
+    and it.collection == @collection
+    and it.progress == @progress {
+  some(it.step)
+} else {
+  none
+}
 
 fn creatures_in(played: Game) -> List<creature.Creature> {
   played.mounts.map(mount => creature.assemble(mount, @cast))

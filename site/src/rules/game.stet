@@ -9,7 +9,13 @@ import ./worksheet { Marks }
 
 // What the player has done in one collection. A hint is a position in the puzzle's `joints`, and
 // `steps` counts the explained steps that changed a mark.
-pub data Progress { swaps: List<Swap> = [], hints: List<Size> = [], marks: Marks = Marks {}, steps: Size = 0 }
+pub data Progress {
+  swaps: List<Swap> = [],
+  hints: List<Size> = [],
+  marks: Marks = Marks {},
+  steps: Size = 0,
+}
+
 Progress is Json
 
 pub type Game {

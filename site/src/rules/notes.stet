@@ -66,7 +66,8 @@ pub fn Note.rules_out(self, word: Mount) -> Bool {
 // That one plinth settles it, whatever stands on the others.
 pub proof fn one_plinth_settles_it(note: Note, word: Mount, mounts: [Mount]) {
   require bones.has_no_repeats(mounts) and mounts.has(word)
-  claim note.rules_out(word) == (note.bones().any(bone => word.has(bone)) and not note.is_true_of(mounts))
+  claim note.rules_out(word)
+    == (note.bones().any(bone => word.has(bone)) and not note.is_true_of(mounts))
 }
 
 // The player's goal: every mount is a built-in word, and they agree with every note.

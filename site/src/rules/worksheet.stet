@@ -33,14 +33,43 @@ pub fn Worksheet.new(skeletons: [Mount], saved: Marks) -> Worksheet {
   require has_no_repeats(skeletons)
   claim result.skeletons == skeletons
 
-  // The order is alphabetical, so that it's no clue.
-  words = skeletons
-    .flat_map(skeleton => groupings.words_headed(skeleton.head, skeletons))
-    .sorted_by(word => word.spelling())
-  var sheet = Worksheet { skeletons, words, marks: Map() }
+  // A word only has a mark that was saved for it.
+  claim every word, mark in result.marks {
+    if mark == :cross {
+      saved.crossed.has(word.spelling())
+    } else {
+      saved.circled.has(word.spelling())
+    }
+  }
+
+  var sheet = Worksheet { skeletons, words: words_from(skeletons), marks: Map() }
   for spelling in saved.crossed { sheet.mark_spelled(spelling, :cross) }
   for spelling in saved.circled { sheet.mark_spelled(spelling, :circle) }
   sheet
+}
+
+// The order is alphabetical, so that it's no clue.
+fn words_from(skeletons: [Mount]) -> List<Mount> {
+  require has_no_repeats(skeletons)
+  claim every word: Mount {
+    result.has(word) == (word.is_word() and are_bones_in([word], skeletons))
+  }
+
+  claim result.all_distinct(word => word)
+
+  var words = List<Mount>()
+  for done, skeleton in skeletons {
+    invariant every word: Mount {
+      words.has(word)
+        == (word.is_word()
+          and are_bones_in([word], skeletons)
+          and skeletons[..done].any(it => it.head == word.head))
+    }
+
+    words.extend(groupings.words_headed(skeleton.head, skeletons))
+  }
+
+  words.sorted_by(word => word.spelling())
 }
 
 fn Worksheet.mark_spelled(edit self, spelling: Str, mark: Mark) {

@@ -25,7 +25,9 @@ fn overlap(one: Mount, other: Mount) -> Bool {
   one.head == other.head or one.middle == other.middle or one.tail == other.tail
 }
 
-pub fn Paper.is_dimmed(self, word: Mount) -> Bool { @circled.any(it => it != word and overlap(it, word)) }
+pub fn Paper.is_dimmed(self, word: Mount) -> Bool {
+  @circled.any(it => it != word and overlap(it, word))
+}
 
 pub fn Paper.left(self) -> List<Mount> {
   @words.filter(word => not @crossed.has(word) and not @is_dimmed(word))
@@ -45,12 +47,18 @@ fn Paper.row_with(self, word: Mount) -> List<Mount> {
     own = model.column([word], role)
     own + model.column(@originals, role).filter(letters => letters != own[0])
   })
-  List.filled_by(@originals.size, i => Mount { head: columns[0][i], middle: columns[1][i], tail: columns[2][i] })
+
+  List.filled_by(@originals.size, i => Mount {
+    head: columns[0][i],
+    middle: columns[1][i],
+    tail: columns[2][i],
+  })
 }
 
 fn Paper.is_ruled_out(self, word: Mount, note: Note) -> Bool {
   is_named = match note {
-    :together(first, second) | :apart(first, second) => has_bone(word, first) or has_bone(word, second)
+    :together(first, second) | :apart(first, second) =>
+      has_bone(word, first) or has_bone(word, second)
     :belonged(bone, _) | :measured(bone, _) => has_bone(word, bone)
     :present(_) => false
   }
@@ -77,7 +85,8 @@ fn Paper.needs(self, left: [Mount]) -> List<(Need, List<Mount>)> {
 }
 
 pub fn Paper.take_step(edit self) -> Step {
-  mistakes = @crossed.filter(it => @originals.has(it)) + @circled.filter(it => not @originals.has(it))
+  mistakes =
+    @crossed.filter(it => @originals.has(it)) + @circled.filter(it => not @originals.has(it))
   if mistakes.min_by(it => model.word(it)) is some(word) {
     @put(word, none)
     return :mistake(word, if @originals.has(word) { :cross } else { :circle })
@@ -99,7 +108,8 @@ pub fn Paper.take_step(edit self) -> Step {
   }
 
   for (need, able) in needs {
-    words = left.filter(word => not able.has(word) and able.count(it => overlap(it, word)) == able.size)
+    words =
+      left.filter(word => not able.has(word) and able.count(it => overlap(it, word)) == able.size)
     if words.size > 0 {
       @crossed.extend(words)
       return :crowded_out(words, need, able)

@@ -22,7 +22,11 @@ pub view Exhibit(creature: Creature, plinth: Int) {
       }
       if @is_solved { <div class="revived"><Beast creature={creature}/></div> }
     </div>
-    <Placard creature={creature} is_restored={@is_solved} mark={curator.sheet.mark_on(creature.mount)}/>
+    <Placard
+      creature={creature}
+      is_restored={@is_solved}
+      mark={curator.sheet.mark_on(creature.mount)}
+    />
   </li>
 }
 
