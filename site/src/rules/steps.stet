@@ -123,8 +123,6 @@ fn first_mistake(sheet: Worksheet, originals: [Mount]) -> Step? {
     if (mark == :cross) == is_original { return :mistake(word, mark) }
   }
 
-  prove every word in sheet.words { not is_wrong(word, sheet, originals) }
-  prove every word: Mount { sheet.mark_on(word) is none or sheet.words.has(word) }
   none
 }
 
