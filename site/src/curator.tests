@@ -5,6 +5,7 @@ import ./reader { labels_of, mounts_on, notes_on, open_collection }
 import ./rules/bones { Mount, Role }
 import ./rules/model
 import ./rules/notes { Note }
+import ./rules/worksheet_model { Paper }
 
 with test_tabs
 
@@ -308,4 +309,81 @@ test "two tabs that share a wandering game both agree with a plain model after e
 
     for watching in tabs { room.expect_shown(watching) }
   }
+}
+
+type Turn = mark | explain | clear_marks | hint | swap_and_undo | swap_and_restart | reload
+
+test "two tabs that share a worksheet agree with its model, and no move forgets any help" {
+  set_time_limit(5m)
+  here = Collection { wing: each(Wing.cabinet, :vaults), number: 12 }
+  found = here.dig()
+  tabs = [open_collection(here), open_collection(here)]
+  var paper = Paper(found.originals, found.notes), help = 0, rng = random.new(Int(here.wing))
+  var turns: List<Turn> =
+    Turn.all[..] + Turn.all + List.filled(6, Turn.mark) + List.filled(6, Turn.explain)
+  rng.shuffle(edit turns)
+  for tab in tabs { tab.click("Catalog") }
+  for turn in turns {
+    tab = tabs[rng.below(2)]
+    match turn {
+      :mark => {
+        word = copy paper.words[rng.below(paper.words.size)]
+        (verb, mark, is_on) = if paper.is_dimmed(word) or rng.below(2) == 0 {
+          ("Cross out", Mark.cross, paper.crossed.has(word))
+        } else {
+          ("Circle", Mark.circle, paper.circled.has(word))
+        }
+
+        tab.click("{verb} {model.word(word).upper_ascii()}")
+        paper.put(word, if is_on { none } else { mark })
+      }
+      :explain => {
+        tab.click("Explain a step")
+        if paper.take_step() is not :all_circled | :stuck { help += 1 }
+      }
+      :clear_marks => {
+        tab.click("Clear marks")
+        paper = Paper(found.originals, paper.notebook)
+      }
+      else => {
+        tab.click("Close")
+        if turn == :hint {
+          tab.click("Hint")
+          paper.notebook = notes_on(tab)
+          help += 1
+        } else if turn == :reload {
+          tab.reload()
+        } else {
+          heads = found.start.map(mount => "head {mount.head.upper_ascii()}")
+          helpers.swap(tab, heads[0], heads[1])
+          tab.click(if turn == :swap_and_undo { "Undo" } else { "Start over" })
+        }
+
+        tab.click("Catalog")
+      }
+    }
+
+    // Only a step has anything to say about the marks.
+    expect (helpers.reason(tab) != "") == (turn == :explain)
+    for watching in tabs { expect_paper_shown(watching, paper) }
+  }
+
+  tabs[0].click("Close")
+  reader.solve(tabs[0])
+  expect tabs[1].has_text(css(".report"), "With {help} hints")
+}
+
+fn expect_paper_shown(tab: BrowserTab, paper: Paper) {
+  expect crossed(tab) == as_listed(paper.crossed) and circled(tab) == as_listed(paper.circled)
+  expect helpers.words_that_are(tab, ["left", "circled"]) == as_listed(paper.left())
+  expect helpers.counts_left(tab) == model.column(paper.originals, :head).sorted().map(head => {
+    "{head.upper_ascii()} {paper.left().count(word => word.head == head)} left"
+  })
+}
+
+fn as_listed(mounts: [Mount]) -> Text {
+  mounts
+    .sorted_by(it => ("{it.head}", model.word(it)))
+    .map(it => model.word(it).upper_ascii())
+    .join(" ")
 }
