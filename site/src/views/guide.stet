@@ -33,7 +33,14 @@ pub view Guide(on.close) {
         "set of words does that, and they may stand in any order."
       </li>
       <li>
-        "If you're stuck, the catalog lists the words, and a hint names two bones that go together."
+        "The catalog is a worksheet of the words. Cross one out or circle it, and press again to "
+        "clear the mark. A circle dims the words that share a bone with it. Marks are free, and move "
+        "no bones."
+      </li>
+      <li>
+        "If you're stuck, a hint names two bones that go together. Or press Explain a step in the "
+        "catalog, which clears a mistake or makes the next marks, and says why. Each step that "
+        "changes a mark counts as a hint."
       </li>
     </ul>
     <shortcuts.Sheet commands={keys.commands} class="wide-only"/>
