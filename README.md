@@ -63,7 +63,9 @@ Otherwise it changes nothing, and says that every word is circled, or that there
   keeps the count. Only Play again forgets it, and that clears the marks too.
 - After a win the worksheet can still be read, but its marks can't change and it takes no steps.
 - Marks and the count are saved for each room. Changing a mark is a move, so it's refused in a tab
-  that's behind, and a step that's refused explains nothing.
+  that's behind. A step that's refused explains nothing, unless the other tab took that very step.
+- A step that changes nothing is free, so it costs no hint to learn that a full set of circles is
+  right.
 - A saved mark is ignored if its word isn't on the worksheet, or if it's a circle that an earlier
   circle dims. A word that's saved with both marks has the circle, if it can.
 
@@ -72,7 +74,8 @@ Otherwise it changes nothing, and says that every word is circled, or that there
 ### Proved
 
 These hold for every puzzle that the code can make and any swaps, including saved ones that have
-been tampered with. The claims are in site/src/rules, mostly on `Puzzle`, `Game` and `Journal`.
+been tampered with. The claims are in site/src/rules, mostly on `Puzzle`, `Game`, `Worksheet`,
+`take_step` and `Journal`.
 
 - Every chunk is used exactly once, and keeps its role. A swap trades two bones and moves no others.
 - The exhibits start as built-in words with the originals' bones, and not one of them is right.
@@ -83,12 +86,21 @@ been tampered with. The claims are in site/src/rules, mostly on `Puzzle`, `Game`
   being added then, and each rules out a grouping that fitted the notes before it.
 - The skeletons are the start with your swaps made in order, and the count is of the swaps that were
   made. One that's impossible, or that comes after the win, is skipped and isn't counted.
-- Until you've won, Undo takes back just the last swap that was made, and keeps the hints.
+- Until you've won, Undo takes back just the last swap that was made, and keeps the hints, the marks
+  and the count of steps.
 - The game is won exactly when the skeletons are the originals, and it never starts out won.
 - A new hint is one that the skeletons disagree with, and that you haven't been given. If the hints
   run out before you've won, the notebook already joins two bones that are still apart.
-- The catalog's list for a head has each word that it makes with the collection's bones, once, and
-  has nothing else.
+- The worksheet has each word that the collection's bones make, once, and has nothing else.
+- No two circled words share a bone, and only a word on the worksheet has a mark. Marking one word
+  changes no other's mark, and the only mark that's refused is a circle on a dimmed word. Reading a
+  save gives a word no mark that wasn't saved for it.
+- A step never crosses out an original or circles another word. It calls a mark a mistake only if it
+  is one, and does nothing else while there is one.
+- Any other step's marks are right for every grouping that fits the notes, the telegrams and the
+  marks so far. The function that chooses it isn't given the originals.
+- A step changes just the words that it names, and reports a change just when it made one. If it
+  says that every word is circled, every original is.
 - Saving one collection's progress leaves the others' alone. A move is refused just when the saved
   game is no longer the one that you were looking at, because another tab has played on.
 - A saved game is only read back if it was played with the replacement that its room has now, or
@@ -104,15 +116,19 @@ been tampered with. The claims are in site/src/rules, mostly on `Puzzle`, `Game`
 - They take the catalog, the rude list and the replacements as given. Reading those from their files
   is only tested, and so is the meaning of "at least one of the finds".
 - They cover the rules' functions. That the page calls the right one and draws its answer is only
-  tested, and that includes restoring a collection only on a win.
-- A creature is known by its three chunks. That no word can be chunked in two ways is only tested.
+  tested. That includes restoring a collection only on a win, freezing the marks then, counting the
+  steps, and that only Play again forgets them.
+- They say that a step is sound. That one is found, which comes first, and that the reason given is
+  the right one are only tested.
+- A creature is known by its three chunks, and a saved mark by its spelling. That no word can be
+  chunked in two ways is only tested, and so is that every mark is read back.
 - They begin once the save has been read. If any of it is damaged, none of it is used. A save that
-  was edited to list something twice is shown as it is.
+  was edited to list something twice is shown as it is. A mark may be any text without damaging it.
 
 ### Only tested
 
-site/src/rules/model.tests is a plain model of the game, which calls none of the program's
-functions. These are tried for all 2,500 collections:
+In site/src/rules, model.tests and worksheet_model.tests are plain models of the game and the
+worksheet, which call none of the program's functions. These are tried for all 2,500 collections:
 
 - A puzzle is found, and it's the one that was recorded, down to the order of its plinths and notes.
 - By the model's meaning of the notes, they leave just the originals.
@@ -121,6 +137,8 @@ functions. These are tried for all 2,500 collections:
 - No two have the same originals, in any order.
 - A room has a replacement just if its first puzzle was rude or a repeat. Every other room has the
   start, the answer and the notes that it had before there were replacements.
+- From a blank worksheet, each step and its reason are the model's. Steps alone circle the originals
+  in all but Gallery 225, Great Hall 122 and 454, and Rotunda 474.
 
 And these are tried on samples, except where it says "every":
 
@@ -132,7 +150,11 @@ And these are tried on samples, except where it says "every":
 - Following the hints solves a puzzle, and a game that was saved earlier opens as it was left.
 - A room with a replacement opens at its new start, with its seal, and is then saved as usual.
 - A damaged save is announced until a move has been saved, and a first visit has no message.
-- A tab whose move is refused shows the newer game.
+- A tab whose move is refused shows the newer game, and a refused step shows no reason.
+- The steps are the model's among telegrams and a player's own marks. The marks, the counts of words
+  left and the report's hints agree with it in two tabs, and only a step comments on a mark.
+- With the most words, 101, the notes stay in view on a laptop, and every word can be marked by
+  touch on a phone. A step's reason is in view on both.
 - Words of one family, such as bark, peel and rind, share their trait.
 - Dragging, touch, keys, saving and a phone's width.
 
@@ -148,7 +170,10 @@ word that it lacks. It's in ROT13, and leaves out everyday words such as COOT, N
 
 A browser has no lock on its storage, so if two tabs save within a few milliseconds, one tab's move
 can be lost. A tab that's still running the page from before the replacements doesn't know of them,
-so when it saves, the rooms that have one go back to their starts. Seals and creatures stay.
+so when it saves, the rooms that have one go back to their starts. Seals and creatures stay. In the
+same way, a tab from before the worksheet drops every room's marks and count of steps when it saves.
+
+The worksheet's labels and announcements are tested as markup, and not with a real screen reader.
 
 ### Changing the puzzles
 
@@ -168,7 +193,7 @@ proposes the lines for one wing, and after adding them you'll need to renew that
 
 | In site/src | What it has |
 |-|-|
-| rules/ | The words, the notes, the search for a puzzle, the game and what's saved. It has no vars or views |
+| rules/ | The words, the notes, the search for a puzzle, the game, the worksheet and its steps, and what's saved. It has no vars or views |
 | art/ | The geometry of the bones, the bodies and the costumes |
 | curator.stet, hand.stet, keys.stet | The state: the open collection, the bone in hand and the shortcuts |
 | views/ | The markup, with a style sheet beside each file |
@@ -176,4 +201,6 @@ proposes the lines for one wing, and after adding them you'll need to renew that
 It uses Stet's look, icons, dialog, shortcuts and extra/sortable/dragging. It leaves out
 extra/sortable's lists, which move a row between others where this game trades two bones, and
 extra/undo, since the saved list of swaps is already a history. The wings are links and not
-widgets/tabs, because each collection has an address.
+widgets/tabs, because each collection has an address. The worksheet is a list for each head and not
+an extra/data_table, since its order is fixed and words side by side aren't a row. It leaves out
+extra/panes too, since the notes need only a fixed width, and move above the words on a phone.

@@ -40,7 +40,7 @@ pub fn take_step(edit sheet: Worksheet, game: Game) -> Step {
     game.puzzle.originals.all(word => sheet.mark_on(word) == :circle)
   }
 
-  // It changes just the words that it names, and is counted just when it changes one.
+  // It changes just the words that it names, and reports a change just when it made one.
   claim every word: Mount { sheet.mark_on(word) == mark_after(result, word, old sheet) }
   claim result.changes_a_mark()
     == any word: Mount { sheet.mark_on(word) != old sheet.mark_on(word) }
