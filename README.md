@@ -69,6 +69,23 @@ Otherwise it changes nothing, and says that every word is circled, or that there
 - A saved mark is ignored if its word isn't on the worksheet, or if it's a circle that an earlier
   circle dims. A word that's saved with both marks has the circle, if it can.
 
+### Hints
+
+**Hint**, or the H key, goes through the originals' pairs of bones in a fixed order, each word's
+head and middle and then its middle and tail, and sends a telegram that joins the first one. It
+passes over a pair that's together on a plinth, that a note or a telegram already joins, or whose
+two bones are both in one circled word.
+
+- It doesn't matter who circled the word, or whether the circle is right. Crosses and dimming change
+  nothing. Once a circle is cleared, its pairs are back in their old place in the order.
+- A hint changes no mark and counts as one in the report. A pair that's passed over counts for
+  nothing. Telegrams stay as they are, whatever is marked later.
+- Circles never leave you stuck. If they hold every pair that Hint could still give, and no note or
+  telegram joins two bones that are apart, Hint gives the first of those pairs after all.
+- If they hold every such pair and one does join two bones that are apart, Hint says so, and counts
+  for nothing. Marks never disable the button, since that would show whether they're right. As with
+  a free step, though, a full set of circles that gets no hint must be right.
+
 ## The rules, and how they're kept
 
 ### Proved
