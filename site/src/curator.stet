@@ -23,6 +23,10 @@ pub live game = Game(@puzzle, @progress)
 pub live sheet = Worksheet(@puzzle.start, @progress.marks)
 pub live help_count = @game.hints.size + @progress.steps
 pub live can_undo = @game.swap_count > 0 and not @game.is_solved()
+
+// This leaves out the circles, or the button would show whether they're right as they were made.
+pub live can_ask_for_hint = @game.next_hint([]) is not none
+
 live cast = creature.cast(@puzzle.start, @collection.number * Wing.all.size + Int(@collection.wing))
 pub live creatures = creatures_in(@game)
 
@@ -77,7 +81,7 @@ pub fn start_over() { save(Progress { ..@progress, swaps: [] }) }
 pub fn play_again() { save(Progress {}) }
 
 pub fn ask_for_hint() {
-  position = @game.next_hint() else return
+  position = @game.next_hint(@sheet.words_with(:circle)) else return
   save(Progress { ..@progress, hints: @progress.hints + [position] })
 }
 

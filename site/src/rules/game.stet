@@ -129,8 +129,9 @@ pub fn Game.is_solved(self) -> Bool {
   fits(@mounts, @puzzle.notes)
 }
 
-// The first joint that's wrong on the plinths, and that no note or hint has already given.
-pub fn Game.next_hint(self) -> Size? {
+// The first joint that's wrong on the plinths, that no note or hint has already given, and that
+// isn't in a circled word. A circled one is only given to a player who'd otherwise be stuck.
+pub fn Game.next_hint(self, circled: [Mount]) -> Size? {
   // A hint always tells the player something that they need, and haven't been told.
   claim if result is some(position) {
     joints(@puzzle.originals).get(position) is some(hint)
@@ -144,9 +145,18 @@ pub fn Game.next_hint(self) -> Size? {
   }
 
   proof joints_settle_it(@mounts, @puzzle.originals)
-  joints(@puzzle.originals).find_where(joint => {
-    not (joint.is_true_of(@mounts) or @hints.has(joint) or @puzzle.notes.has(joint))
-  })
+  offered = joints(@puzzle.originals)
+  uncircled = offered.find_where(joint => @is_news(joint) and not joint.is_true_of(circled))
+  if uncircled is not none or @has_a_joint_to_mend() { return uncircled }
+  offered.find_where(joint => @is_news(joint))
+}
+
+fn Game.is_news(self, joint: Note) -> Bool {
+  not (joint.is_true_of(@mounts) or @hints.has(joint) or @puzzle.notes.has(joint))
+}
+
+fn Game.has_a_joint_to_mend(self) -> Bool {
+  (@hints + @puzzle.notes).any(note => note is :together(_, _) and not note.is_true_of(@mounts))
 }
 
 // Only the originals have every joint right.

@@ -46,7 +46,7 @@ fn Game.words_in_order(self) -> List<Text> { @mounts.map(mount => mount.spelling
 test "following the hints, one at a time, solves any collection" {
   found = dig.Collection { wing: each(dig.Wing.cabinet, :rotunda, :vaults), number: 7 }.dig()
   var progress = Progress {}
-  while Game(found, progress).next_hint() is some(position) { progress.hints.push(position) }
+  while Game(found, progress).next_hint([]) is some(position) { progress.hints.push(position) }
   hints = Game(found, progress).hints
   expect hints.size > 0 and hints.all(hint => not hint.is_true_of(found.start))
   expect Set.of(progress.hints).size == hints.size
@@ -54,7 +54,7 @@ test "following the hints, one at a time, solves any collection" {
   // Mending one joint may break another, which then gets a hint of its own.
   for _ in 0..100 {
     game = Game(found, progress)
-    if game.next_hint() is some(position) {
+    if game.next_hint([]) is some(position) {
       progress.hints.push(position)
     } else if mending_swap(game) is some(swap) {
       progress.swaps.push(swap)

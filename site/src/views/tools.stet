@@ -15,7 +15,7 @@ pub view Tools() {
       <Icon name={icons.rotate_ccw}/>
       "Start over"
     </button>
-    <button disabled={curator.game.next_hint() is none} on.click={curator.ask_for_hint()}>
+    <button disabled={not curator.can_ask_for_hint} on.click={curator.ask_for_hint()}>
       <Icon name={icons.lightbulb}/>
       "Hint"
     </button>
