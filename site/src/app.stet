@@ -1,5 +1,6 @@
 // The Wrong Head: a word puzzle in a museum whose skeletons have been put together wrongly.
 import site
+import widgets/toasts
 import ./curator
 import ./keys
 import ./views/hall { Hall }
@@ -21,5 +22,6 @@ view Page() {
         <Notebook/>
       </aside>
     </main>
+    <toasts.ToastList/>
   </div>
 }

@@ -1,6 +1,7 @@
 // The page's state: which collection is open, and what has been done to it.
 import router
 import storage
+import widgets/toasts
 import ./rules/bones { Mount, Swap }
 import ./rules/creature
 import ./rules/dig { Collection, Number, Wing }
@@ -81,8 +82,11 @@ pub fn start_over() { save(Progress { ..@progress, swaps: [] }) }
 pub fn play_again() { save(Progress {}) }
 
 pub fn ask_for_hint() {
-  position = @game.next_hint(@sheet.words_with(:circle)) else return
-  save(Progress { ..@progress, hints: @progress.hints + [position] })
+  if @game.next_hint(@sheet.words_with(:circle)) is some(position) {
+    save(Progress { ..@progress, hints: @progress.hints + [position] })
+  } else if @can_ask_for_hint {
+    toasts.show("No hint was spent. A note or a telegram already joins two bones that are apart.")
+  }
 }
 
 // With none, this clears the word's mark.

@@ -30,6 +30,7 @@ test "the guide lists the keys, which wait until it's closed" {
   expect tab.texts(css("dialog .word")) == ["B OA T", "G EA R", "G OA T", "B EA R"]
   expect tab.has_text(css("dialog"), "Ask for a hint")
   expect tab.has_text(css("dialog"), "press Explain a step in the catalog")
+  expect tab.has_text(css("dialog"), "A hint passes over two bones that are both in a word")
   tab.press("h")
   tab.press("escape")
   expect tab.count(css("dialog")) == 0 and tab.count(css(".telegram")) == 0

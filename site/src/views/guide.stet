@@ -42,6 +42,10 @@ pub view Guide(on.close) {
         "catalog, which clears a mistake or makes the next marks, and says why. Each step that "
         "changes a mark counts as a hint."
       </li>
+      <li>
+        "A hint passes over two bones that are both in a word that's circled, unless you'd be left "
+        "with nothing else to go on."
+      </li>
     </ul>
     <shortcuts.Sheet commands={keys.commands} class="wide-only"/>
   </Folio>

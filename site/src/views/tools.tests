@@ -167,6 +167,28 @@ test "a circled pair is given if there's no other, and the notebook has no pair 
   expect telegrams(tab) == ["middle U and the tail CK", "head D and the middle U"]
 }
 
+const nothing_spent =
+  "No hint was spent. A note or a telegram already joins two bones that are apart."
+
+test "if only circled pairs are left and a note has a pair to bring together, Hint says so for free" {
+  tab = open_tab("/")
+  on_worksheet(tab, ["Circle DUCK", "Circle CLOWN", "Circle CRAB"])
+  saved = tab.stored(:local, "the-wrong-head")
+  expect not tab.is_visible(nothing_spent)
+  if each(true, false) { tab.click("Hint") } else { tab.press("h") }
+  expect tab.is_visible(nothing_spent) and telegrams(tab) == []
+  expect tab.stored(:local, "the-wrong-head") == saved
+}
+
+test "the H key says nothing while the button is disabled, or after a win" {
+  tab = open_tab("/")
+  while tab.is_enabled("Hint") { tab.click("Hint") }
+  tab.press("h")
+  helpers.solve_first_collection(tab)
+  tab.press("h")
+  expect not tab.is_visible(nothing_spent) and telegrams(tab).size == 5
+}
+
 test "the Hint button doesn't show whether a full set of circles is right" {
   tab = open_tab("/")
   chosen = each(["DUCK", "CLOWN", "CRAB"], ["CLUB", "CROCK", "DAWN"])
