@@ -325,6 +325,8 @@ test "two tabs that share a worksheet agree with its model, and no move forgets 
   for tab in tabs { tab.click("Catalog") }
   for turn in turns {
     tab = tabs[rng.below(2)]
+    had_reason = helpers.reason(tab) != ""
+    var has_reason = turn == :explain
     match turn {
       :mark => {
         word = copy paper.words[rng.below(paper.words.size)]
@@ -349,8 +351,9 @@ test "two tabs that share a worksheet agree with its model, and no move forgets 
         tab.click("Close")
         if turn == :hint {
           tab.click("Hint")
-          paper.notebook = notes_on(tab)
-          help += 1
+
+          // A press that gives no hint isn't a move, so a step's reason stays.
+          if paper.take_hint(found.start) is none { has_reason = had_reason } else { help += 1 }
         } else if turn == :reload {
           tab.reload()
         } else {
@@ -364,7 +367,7 @@ test "two tabs that share a worksheet agree with its model, and no move forgets 
     }
 
     // Only a step has anything to say about the marks.
-    expect (helpers.reason(tab) != "") == (turn == :explain)
+    expect (helpers.reason(tab) != "") == has_reason
     for watching in tabs { expect_paper_shown(watching, paper) }
   }
 
@@ -374,6 +377,8 @@ test "two tabs that share a worksheet agree with its model, and no move forgets 
 }
 
 fn expect_paper_shown(tab: BrowserTab, paper: Paper) {
+  // The notebook is on the desk, and again in the worksheet.
+  expect notes_on(tab) == paper.notebook + paper.notebook
   expect crossed(tab) == as_listed(paper.crossed) and circled(tab) == as_listed(paper.circled)
   expect helpers.words_that_are(tab, ["left", "circled"]) == as_listed(paper.left())
   expect helpers.counts_left(tab) == model.column(paper.originals, :head).sorted().map(head => {

@@ -1,6 +1,8 @@
 import random
 import ./dig
 import ./helpers { head, tail }
+import ./worksheet { Mark }
+import ./worksheet_model { Paper }
 
 // Starts as BOAT and GEAR, in one order or the other.
 fn goat_and_bear(swaps: [Swap]) -> Game {
@@ -62,6 +64,56 @@ test "following the hints, one at a time, solves any collection" {
   }
 
   expect Game(found, progress).is_solved()
+}
+
+type Circles = no_words | any_words | originals
+
+test "in every room the hints are the model's, and no circles leave the player stuck" {
+  set_time_limit(10m)
+  wing = each(dig.Wing.cabinet, :gallery, :hall, :rotunda, :vaults)
+  var rng = random.new(Int(wing))
+  for number in 1..=dig.collections_per_wing {
+    found = dig.Collection { wing, number }.dig()
+    for circles in Circles.all { follow_hints(found, circles, edit rng) }
+  }
+}
+
+// Takes hints and mends what they name until the game is won, checking each against the model.
+fn follow_hints(found: Puzzle, circles: Circles, edit rng: random.Rng) {
+  var progress = Progress {}, paper = Paper(found.originals, found.notes)
+  if circles == :originals { paper.circled = found.originals }
+  for _ in 0..200 {
+    if circles == :any_words {
+      words = if rng.below(2) == 0 { found.originals } else { paper.words }
+      paper.put(words[rng.below(words.size)], [some(Mark.circle), some(:cross), none][rng.below(3)])
+    }
+
+    game = Game(found, progress)
+    hint = game.next_hint(paper.circled)
+    if hint is some(position) { progress.hints.push(position) }
+    expect Game(found, progress).hints[game.hints.size..].first() == paper.take_hint(game.mounts)
+    if game.is_solved() { return }
+    if hint is none {
+      progress.swaps.push(homing_swap(game) else panic("the player is stuck"))
+    }
+  }
+
+  panic("the game wasn't won")
+}
+
+// Takes a bone of a broken joint to its own head. With so few telegrams, `mending_swap` can break
+// one joint to mend another forever.
+fn homing_swap(game: Game) -> Swap? {
+  for note in game.hints + game.puzzle.notes {
+    :together(first, second) = note else continue
+    if note.is_true_of(game.mounts) { continue }
+    original = try game.puzzle.originals.first_where(mount => mount.has(first))
+    home = try game.plinth_of(original.bone(:head))
+    stray = if game.plinth_of(first) == home { second } else { first }
+    return Swap { role: stray.role, from: try game.plinth_of(stray), to: home }
+  }
+
+  none
 }
 
 // Brings the second bone of a broken joint to the first.

@@ -118,3 +118,28 @@ pub fn Paper.take_step(edit self) -> Step {
 
   if @circled.size == @originals.size { :all_circled } else { :stuck }
 }
+
+// Adds the next telegram to the notebook, if there is one.
+pub fn Paper.take_hint(edit self, on_show: [Mount]) -> Note? {
+  var wanted = List<Note>(), passed_over = List<Note>()
+  for original in @originals {
+    head = Bone { role: :head, letters: original.head }
+    middle = Bone { role: :middle, letters: original.middle }
+    tail = Bone { role: :tail, letters: original.tail }
+    for (first, second) in [(head, middle), (middle, tail)] {
+      pair = Note.together(first, second)
+      if model.is_true(pair, on_show) or @notebook.has(pair) { continue }
+      if @circled.any(word => has_bone(word, first) and has_bone(word, second)) {
+        passed_over.push(pair)
+      } else {
+        wanted.push(pair)
+      }
+    }
+  }
+
+  joining = @notebook.filter(note => note is :together(_, _))
+  if joining.all(note => model.is_true(note, on_show)) { wanted.extend(passed_over) }
+  hint = try wanted.first()
+  @notebook.insert(0, hint)
+  hint
+}
