@@ -144,6 +144,24 @@ pub fn Game.next_hint(self, circled: [Mount]) -> Size? {
     (@hints + @puzzle.notes).any(note => note is :together(_, _) and not note.is_true_of(@mounts))
   }
 
+  // It's the first that's wanted and isn't circled, which with no circles is the first that's
+  // wanted.
+  spec pairs = joints(@puzzle.originals)
+  spec first_wanted = pairs.find_where(pair => is_wanted(pair, self))
+  spec first_uncircled =
+    pairs.find_where(pair => is_wanted(pair, self) and not is_in(pair, circled))
+  claim if first_uncircled is not none { result == first_uncircled }
+  claim if circled.is_empty() { result == first_wanted }
+
+  // No hint is spent on a circled word while the player has anything else to go on.
+  claim if result is some(position) and pairs.get(position) is some(hint) and is_in(hint, circled) {
+    result == first_wanted
+      and pairs.all(pair => not is_wanted(pair, self) or is_in(pair, circled))
+      and (@hints + @puzzle.notes).all(
+        note => note is not :together(_, _) or note.is_true_of(@mounts)
+      )
+  }
+
   proof joints_settle_it(@mounts, @puzzle.originals)
   offered = joints(@puzzle.originals)
   uncircled = offered.find_where(joint => @is_news(joint) and not joint.is_true_of(circled))
@@ -157,6 +175,16 @@ fn Game.is_news(self, joint: Note) -> Bool {
 
 fn Game.has_a_joint_to_mend(self) -> Bool {
   (@hints + @puzzle.notes).any(note => note is :together(_, _) and not note.is_true_of(@mounts))
+}
+
+// The two bones are on different plinths, and nothing in the notebook joins them.
+spec fn is_wanted(pair: Note, game: Game) -> Bool {
+  not is_in(pair, game.mounts) and not (game.hints + game.puzzle.notes).has(pair)
+}
+
+// One of these words has both bones.
+spec fn is_in(pair: Note, words: [Mount]) -> Bool {
+  pair is :together(first, second) and words.any(word => word.has(first) and word.has(second))
 }
 
 // Only the originals have every joint right.
@@ -175,7 +203,7 @@ proof fn joints_settle_it(mounts: [Mount], originals: [Mount]) {
 
 // Notes that join each head to its middle, and each middle to its tail.
 fn joints(originals: [Mount]) -> List<Note> {
-  claim every joint in result { joint.is_true_of(originals) }
+  claim every joint in result { joint is :together(_, _) and joint.is_true_of(originals) }
 
   // Saved hints are positions in this list, so its order can't change.
   claim result.size == 2 * originals.size
