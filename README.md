@@ -82,9 +82,9 @@ two bones are both in one circled word.
   nothing. Telegrams stay as they are, whatever is marked later.
 - Circles never leave you stuck. If they hold every pair that Hint could still give, and no note or
   telegram joins two bones that are apart, Hint gives the first of those pairs after all.
-- If they hold every such pair and one does join two bones that are apart, Hint says so, and counts
-  for nothing. Marks never disable the button, since that would show whether they're right. As with
-  a free step, though, a full set of circles that gets no hint must be right.
+- If they hold every such pair, and a note or a telegram does join two bones that are apart, Hint
+  says so and counts for nothing. Like a free step, that can confirm a full set of circles.
+- Marks never disable the button, since that would show whether they're right as they were made.
 
 ## The rules, and how they're kept
 
@@ -107,7 +107,12 @@ been tampered with. The claims are in site/src/rules, mostly on `Puzzle`, `Game`
   and the count of steps.
 - The game is won exactly when the skeletons are the originals, and it never starts out won.
 - A new hint is one that the skeletons disagree with, and that you haven't been given. If the hints
-  run out before you've won, the notebook already joins two bones that are still apart.
+  run out before you've won, the notebook already joins two bones that are still apart. Both hold
+  whatever is circled.
+- A hint is the first pair that's apart on the plinths, isn't in the notebook and isn't in one
+  circled word, if there is one. It's in a circled word only if there's none, and every pair that
+  the notebook joins is together. With no circles, it's the first pair that's apart and isn't in
+  the notebook.
 - The worksheet has each word that the collection's bones make, once, and has nothing else.
 - No two circled words share a bone, and only a word on the worksheet has a mark. Marking one word
   changes no other's mark, and the only mark that's refused is a circle on a dimmed word. Reading a
@@ -134,7 +139,8 @@ been tampered with. The claims are in site/src/rules, mostly on `Puzzle`, `Game`
   is only tested, and so is the meaning of "at least one of the finds".
 - They cover the rules' functions. That the page calls the right one and draws its answer is only
   tested. That includes restoring a collection only on a win, freezing the marks then, counting the
-  steps, and that only Play again forgets them.
+  steps, and that only Play again forgets them. It also includes giving Hint the worksheet's
+  circles, and that a hint changes no mark and a mark no telegram.
 - They say that a step is sound. That one is found, which comes first, and that the reason given is
   the right one are only tested.
 - A creature is known by its three chunks, and a saved mark by its spelling. That no word can be
@@ -156,6 +162,8 @@ worksheet, which call none of the program's functions. These are tried for all 2
   start, the answer and the notes that it had before there were replacements.
 - From a blank worksheet, each step and its reason are the model's. Steps alone circle the originals
   in all but Gallery 225, Great Hall 122 and 454, and Rotunda 474.
+- Through a game with no circles, one with random marks and one with every original circled, each
+  hint is the model's.
 
 And these are tried on samples, except where it says "every":
 
@@ -169,7 +177,9 @@ And these are tried on samples, except where it says "every":
 - A damaged save is announced until a move has been saved, and a first visit has no message.
 - A tab whose move is refused shows the newer game, and a refused step shows no reason.
 - The steps are the model's among telegrams and a player's own marks. The marks, the counts of words
-  left and the report's hints agree with it in two tabs, and only a step comments on a mark.
+  left, the telegrams and the report's hints agree with it in two tabs, and only a step comments on
+  a mark.
+- The H key gives the hint that the button does, and circles don't disable the button.
 - With the most words, 101, the notes stay in view on a laptop, and every word can be marked by
   touch on a phone. A step's reason is in view on both.
 - Words of one family, such as bark, peel and rind, share their trait.
@@ -215,7 +225,7 @@ proposes the lines for one wing, and after adding them you'll need to renew that
 | curator.stet, hand.stet, keys.stet | The state: the open collection, the bone in hand and the shortcuts |
 | views/ | The markup, with a style sheet beside each file |
 
-It uses Stet's look, icons, dialog, shortcuts and extra/sortable/dragging. It leaves out
+It uses Stet's look, icons, dialog, shortcuts, toasts and extra/sortable/dragging. It leaves out
 extra/sortable's lists, which move a row between others where this game trades two bones, and
 extra/undo, since the saved list of swaps is already a history. The wings are links and not
 widgets/tabs, because each collection has an address. The worksheet is a list for each head and not
