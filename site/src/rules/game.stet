@@ -195,6 +195,7 @@ proof fn joints_settle_it(mounts: [Mount], originals: [Mount]) {
 
   offered = joints(originals)
   if originals.find_where(original => not mounts.has(original)) is some(i) {
+    // An original that's on no plinth has one of its two joints broken.
     prove not offered[2 * i].is_true_of(mounts) or not offered[2 * i + 1].is_true_of(mounts)
   } else {
     prove is_same_grouping(mounts, originals)
