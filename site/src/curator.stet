@@ -85,8 +85,19 @@ pub fn ask_for_hint() {
   if @game.next_hint(@sheet.words_with(:circle)) is some(position) {
     save(Progress { ..@progress, hints: @progress.hints + [position] })
   } else if @can_ask_for_hint {
-    toasts.show("No hint was spent. A note or a telegram already joins two bones that are apart.")
+    say_no_hint_was_spent()
   }
+}
+
+const notice_time = 5s
+
+// More presses don't pile up notices over the notebook.
+action say_no_hint_was_spent() {
+  skip if running
+
+  notice = "No hint was spent. A note or a telegram already joins two bones that are apart."
+  toasts.show(notice, duration: notice_time)
+  await sleep(notice_time)
 }
 
 // With none, this clears the word's mark.

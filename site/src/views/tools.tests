@@ -1,4 +1,4 @@
-import test_tabs { BrowserTab, css, open_tab }
+import test_tabs { BrowserTab, css, open_tab, wait }
 import ../helpers { circled, crossed, explain, on_worksheet, swap, verdicts, words }
 import ../reader { labels_of, mounts_on, open_collection }
 import ../rules/dig { Collection, Wing }
@@ -178,6 +178,14 @@ test "if only circled pairs are left and a note has a pair to bring together, Hi
   if each(true, false) { tab.click("Hint") } else { tab.press("h") }
   expect tab.is_visible(nothing_spent) and telegrams(tab) == []
   expect tab.stored(:local, "the-wrong-head") == saved
+
+  // It's only shown once at a time.
+  tab.click("Hint")
+  expect tab.count("Dismiss") == 1
+  wait(10s)
+  expect not tab.is_visible(nothing_spent)
+  tab.click("Hint")
+  expect tab.is_visible(nothing_spent)
 }
 
 test "the H key says nothing while the button is disabled, or after a win" {
