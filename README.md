@@ -83,7 +83,8 @@ two bones are both in one circled word.
 - Circles never leave you stuck. If they hold every pair that Hint could still give, and no note or
   telegram joins two bones that are apart, Hint gives the first of those pairs after all.
 - If they hold every such pair, and a note or a telegram does join two bones that are apart, Hint
-  says so and counts for nothing. Like a free step, that can confirm a full set of circles.
+  says so and counts for nothing. It doesn't judge a mark, but you can infer from it that every pair
+  is on a plinth, in the notebook or in a circled word.
 - Marks never disable the button, since that would show whether they're right as they were made.
 
 ## The rules, and how they're kept
