@@ -27,3 +27,44 @@ missing.
 
 The other gaps that README.md names did no harm. A journal that lists a creature twice shows two
 pens, and nothing but a win restored a collection.
+
+## 2027-01-09: a second review, after the worksheet and the change to Hint
+
+I played all 2,500 rooms to a win on the released site in Chromium, with random circles, hints and
+swaps. Every note, telegram and report matched a model of my own, and by the catalog each room has
+one answer. In 100 rooms I followed the steps from tampered saves, and none made a wrong mark. I
+also tried keys during a drag and in a dialog, touch, double clicks, Back, a win and Play again in
+another tab, two tabs marking at once, full and blocked storage, a save cut short, and eight sizes
+of phone or tablet. I broke none of the proved rules.
+
+### A bug
+
+1. **On a small phone held sideways, a step's reason hides the whole worksheet.** In a window of
+   640 by 280, open Cabinet 1, and press Catalog and then Explain a step. The words should still be
+   there to read and mark, since README.md says that every word can be marked by touch on a phone.
+   The list shrinks from 127 pixels to 35, which its heading fills, so no word can be seen or
+   tapped, however it's scrolled. Closing the catalog and opening it again doesn't help. At 568 by
+   320 the list has 11 pixels, and at 667 by 331 it has one row. Nothing is lost, and the words come
+   back after a move or a reload. Upright phones were fine.
+
+### For the owner to decide
+
+1. **Should the catalog know more senses and words?** A few rooms still refuse a fair second answer.
+   In Cabinet 492, HUG, MOLE and SLIP get a cross for "At least one of the finds was a part of the
+   body". In Gallery 101, POOL, WEED, RING and STAR get one for "The head R belonged to something
+   musical". In Vaults 237, BACKER, BUDGET, LOLLY and PADDLE tick every note, but BUDGET is "not in
+   the catalog". The placard shows why each time. Adding a trait moves no bones, but a word may.
+2. **Should Hint ever be spent on a circled word?** The ticket says to pass over its pairs, with no
+   exception, and README.md makes one for when circles hold every pair that's left. In Cabinet 7,
+   circle GULL, HAT and MOP, and press Hint. It joins U and LL, and costs the flawless win. The same
+   press with the right circles in Cabinet 1 is free. The difference is whether a note joins two
+   bones that are apart, and 518 rooms have no note that joins any.
+3. **Should the rude list be longer?** One swap can still put a slur or an insult on a placard. In
+   the list's ROT13, swapping the tails LL and CK in Cabinet 307 spells ZVPX, which 58 rooms can
+   spell. Great Hall 25 spells OVAG (17 rooms), and Vaults 102 spells ZVATRE (7 rooms). Banning a
+   word replaces the puzzles of its rooms.
+4. **Should Clear marks ask first?** It's beside Explain a step, it drops all of a room's marks at
+   one press, and Undo doesn't bring them back. The steps that made them stay counted.
+5. **Does a tab from before the worksheet still matter?** With that build open in one tab, I circled
+   a word and took a step in Cabinet 1 in another. A hint in the old tab's Gallery 2 erased both,
+   with no message, and Cabinet 1 was then won as "flawless". README.md names this gap.
