@@ -91,63 +91,79 @@ two bones are both in one circled word.
 
 ### Proved
 
-These hold for every puzzle that the code can make and any swaps, including saved ones that have
-been tampered with. The claims are in site/src/rules, mostly on `Puzzle`, `Game`, `Worksheet`,
-`take_step` and `Journal`.
+These hold for every puzzle that the code can make, and for any swaps and marks, even in a save that
+has been tampered with. The *originals* are the right answer. A *grouping* is any way to put all the
+bones together, and the *notebook* is the field notes and the telegrams. The claims are in
+site/src/rules, mostly on `Puzzle`, `Game`, `Worksheet`, `take_step` and `Journal`.
 
-- Every chunk is used exactly once, and keeps its role. A swap trades two bones and moves no others.
-- The exhibits start as built-in words with the originals' bones, and not one of them is right.
+**The puzzle**
+
+- Every bone is used exactly once, and keeps its role. A swap trades two bones and moves no others.
+- The exhibits start as catalog words with the originals' bones, and not one of them is right.
 - Whatever you swap, no skeleton spells a word on the rude list.
-- Every note and every hint is true of the originals. A note that names a bone is about the one
+- Every note and telegram is true of the originals. A note that names a bone is about the one
   skeleton that has that bone.
-- Going by the catalog's words and traits, only one grouping of the bones fits the notes. Notes stop
-  being added then, and each rules out a grouping that fitted the notes before it.
-- The skeletons are the start with your swaps made in order, and the count is of the swaps that were
-  made. One that's impossible, or that comes after the win, is skipped and isn't counted.
-- Until you've won, Undo takes back just the last swap that was made, and keeps the hints, the marks
-  and the count of steps.
-- The game is won exactly when the skeletons are the originals, and it never starts out won.
-- A new hint is one that the skeletons disagree with, and that you haven't been given. If the hints
-  run out before you've won, the notebook already joins two bones that are still apart. Both hold
-  whatever is circled.
-- A hint is the first pair that's apart on the plinths, isn't in the notebook and isn't in one
-  circled word, if there is one. It's in a circled word only if there's none, and every pair that
-  the notebook joins is together. With no circles, it's the first pair that's apart and isn't in
-  the notebook.
-- The worksheet has each word that the collection's bones make, once, and has nothing else.
-- No two circled words share a bone, and only a word on the worksheet has a mark. Marking one word
-  changes no other's mark, and the only mark that's refused is a circle on a dimmed word. Reading a
-  save gives a word no mark that wasn't saved for it.
-- A step never crosses out an original or circles another word. It calls a mark a mistake only if it
-  is one, and does nothing else while there is one.
-- Any other step's marks are right for every grouping that fits the notes, the telegrams and the
-  marks so far. The function that chooses it isn't given the originals.
-- A step changes just the words that it names, and reports a change just when it made one. If it
-  says that every word is circled, every original is.
-- Saving one collection's progress leaves the others' alone. A move is refused just when the saved
-  game is no longer the one that you were looking at, because another tab has played on.
-- A saved game is only read back if it was played with the replacement that its room has now, or
-  with none if the room has none. A room that has none opens as it was left.
-- No move forgets a restored collection, replaces or removes a creature, or adds either one twice.
-- The next collection is the first one onward in its wing that hasn't been restored.
+- Going by the catalog's words and traits, only one grouping fits the notes. Each note rules out a
+  grouping that fitted the notes before it.
+- You win exactly when the skeletons are the originals, so a game never starts out won.
+- The skeletons show your swaps, made in order, and each one is counted. A swap that's impossible,
+  or that comes after the win, is skipped and isn't counted.
+- Until you've won, Undo takes back just the last swap. It keeps the hints, the marks and the count
+  of steps.
+
+**Hints**
+
+- A hint joins two bones that are apart on the plinths, and that the notebook doesn't join yet.
+- It's the first such pair that isn't in one circled word.
+- A pair in a circled word is a last resort. It's only given when there's no other, and the bones
+  that the notebook joins are all together already.
+- If there's no hint for you before the win, the notebook already joins two bones that are apart.
+
+**The worksheet**
+
+- It lists each catalog word that the bones can spell, once, and nothing else.
+- No two circled words share a bone, and only a listed word has a mark.
+- Marking one word changes no other's mark. The worksheet accepts any mark but a circle on a dimmed
+  word.
+- A step never crosses out an original, or circles any other word.
+- It calls a mark a mistake only if it is one, and does nothing else while there is one.
+- Any other step follows from the notebook and your marks. It's chosen without seeing the originals.
+- A step makes the marks that it reports and no others, and reports a change only if it made one. If
+  it says that every word is circled, every original is.
+
+**Saving**
+
+- A move in one room leaves the other rooms' games alone.
+- A move is kept if the saved game is still the one that you were looking at, and is refused if
+  another tab has changed it.
+- Moves that were saved before a room's puzzle was replaced are never used in the new puzzle. A room
+  that has never had a replacement gets back the moves that were saved for it.
+- Reading a save gives a word no mark that wasn't saved for it.
+- No move forgets a restored room, changes or removes a creature, or adds either one twice.
+- Next collection leads to the next room in the wing that hasn't been restored, going from the last
+  room round to the first.
 
 ### Where the proofs stop
 
-- That the originals are built-in words, with no bone repeated and nothing rude to spell, is checked
-  each time that a puzzle is made. It's proved that no puzzle gets past that check, but not that any
-  puzzle is found.
-- They take the catalog, the rude list and the replacements as given. Reading those from their files
-  is only tested, and so is the meaning of "at least one of the finds".
-- They cover the rules' functions. That the page calls the right one and draws its answer is only
-  tested. That includes restoring a collection only on a win, freezing the marks then, counting the
-  steps, and that only Play again forgets them. It also includes giving Hint the worksheet's
-  circles, and that a hint changes no mark and a mark no telegram.
-- They say that a step is sound. That one is found, which comes first, and that the reason given is
-  the right one are only tested.
-- A creature is known by its three chunks, and a saved mark by its spelling. That no word can be
-  chunked in two ways is only tested, and so is that every mark is read back.
-- They begin once the save has been read. If any of it is damaged, none of it is used. A save that
-  was edited to list something twice is shown as it is. A mark may be any text without damaging it.
+- **The page** is only tested. The proofs cover the rules' functions, and not that the page calls
+  the right one or shows its answer in the right words. So these are only tested too: a room is
+  restored only on a win, the marks freeze then, the report's count of hints is right, only Play
+  again resets that count, Hint is told of your circles, and hints and marks leave each other alone.
+- **Marks,** including a step's, reach the page by being saved and read back. That each comes back
+  as it was made is only tested.
+- **Steps** are proved never to make a wrong mark. That one is found, which one comes first, and
+  that its reason is the right one are only tested.
+- **Each room's puzzle** is checked as it's made: its originals are catalog words, with no bone
+  repeated and nothing rude to spell. It's proved that no puzzle gets past that check. That a puzzle
+  is found is only tested, and so is that it's the same one each time, which links and saved games
+  rely on.
+- **The data** is taken as given. Reading the catalog, the rude list and the replacements from their
+  files is only tested. So is the meaning of "at least one of the finds", and that no word can be
+  split into bones in two ways, which would give it two pens in the menagerie.
+- **The browser's storage** is outside the proofs. If it's full or blocked, a notice says that your
+  moves weren't saved. If any of a save is damaged, none of it is used, not even the restored rooms
+  or the creatures, though a mark on an unknown word is just ignored. A save that was edited to list
+  something twice is shown as it is.
 
 ### Only tested
 
