@@ -34,7 +34,7 @@ I played all 2,500 rooms to a win on the released site in Chromium, with random 
 swaps. Every note, telegram and report matched a model of my own, and by the catalog each room has
 one answer. In 100 rooms I followed the steps from tampered saves, and none made a wrong mark. I
 also tried keys during a drag and in a dialog, touch, double clicks, Back, a win and Play again in
-another tab, two tabs marking at once, full and blocked storage, a save cut short, and eight sizes
+another tab, two tabs marking at once, full and blocked storage, a save cut short, and nine sizes
 of phone or tablet. I broke none of the proved rules.
 
 ### A bug
@@ -45,7 +45,7 @@ of phone or tablet. I broke none of the proved rules.
    The list shrinks from 127 pixels to 35, which its heading fills, so no word can be seen or
    tapped, however it's scrolled. Closing the catalog and opening it again doesn't help. At 568 by
    320 the list has 11 pixels, and at 667 by 331 it has one row. Nothing is lost, and the words come
-   back after a move or a reload. Upright phones were fine.
+   back after a swap, a hint or a reload. Upright phones were fine.
 
 ### For the owner to decide
 
