@@ -68,3 +68,48 @@ of phone or tablet. I broke none of the proved rules.
 5. **Does a tab from before the worksheet still matter?** With that build open in one tab, I circled
    a word and took a step in Cabinet 1 in another. A hint in the old tab's Gallery 2 erased both,
    with no message, and Cabinet 1 was then won as "flawless". README.md names this gap.
+
+## 2027-01-09: a third review, of what the second didn't try
+
+On the released site in Chromium I tried slow taps, clicks that slip, two fingers, and scrolling or
+going Back during a drag. I tried high contrast, a doubled font, a game by keyboard alone, held keys,
+and the bones' labels at ten sizes of screen. I filled the storage and freed it, cleared it from
+another tab, damaged a save twice and killed the browser. I opened a menagerie of all 376 originals,
+and read their names and every trait that a note gives them. In 120 rooms I loaded saves with
+impossible swaps or another puzzle's moves, and then checked Undo, the win, Play again, and Next
+collection in a wing that was all but finished. I broke none of the proved rules, and saw no wrong
+verdict. The code hasn't changed since the second review, so its bug and questions still stand.
+
+### Bugs
+
+1. **A slow tap doesn't choose a bone, and drops the one that was chosen.** On a touch screen of 390
+   by 844, open Cabinet 1 and tap the head CL. Then rest a finger on the head D for 0.3 s, and lift
+   it without moving. The plinths should read DUB, CROCK and CLAWN, since the page says "Choose
+   another head to swap with CL", and Hint, Catalog and the marks all take such a tap. Nothing is
+   swapped, and CL is put down. A first tap that slow leaves nothing chosen either. A tap of 0.22 s
+   works and one of 0.25 s doesn't, so someone who always presses that long can only drag. A mouse
+   that slips 5 pixels during the second click loses the swap in the same way.
+2. **In high contrast, every word on the worksheet looks circled.** Turn on forced colors, as a
+   Windows contrast theme does, and press Catalog in Cabinet 1. No word has a mark, so none should
+   have a ring. All 15 have the ring that means a circle, in both a light and a dark theme. Circling
+   DUCK doesn't change its ring, and only its pressed button shows the mark. I emulated the setting
+   in Chromium.
+3. **A bone that's dropped just after a scroll goes to the wrong skeleton.** In a window of 800 by
+   600, open Cabinet 1 and drag the head CL over CROCK's head. Turn the wheel to the foot of the
+   page, which brings DAWN under the pointer, and let go without moving the mouse. CL should trade
+   with D, since the bone is dropped on DAWN. The bone and the highlight scroll away with CROCK, and
+   the plinths read CRUB, CLOCK and DAWN. Undo takes it back.
+
+### For the owner to decide
+
+1. **Should a step say "Try a hint" when there's none?** In Gallery 225, swap the head M with R, then
+   B, then P, to get ROOR, BAT, PEAK and MOLE. Press Hint once, which disables it, and then Explain a
+   step nine times. It says "There's no simple step from here. Try a hint." The player isn't stuck,
+   since the telegram names the last swap.
+2. **Should a win outlast a crash?** I won Cabinet 1 and killed the browser a second later, and the
+   room opened at its start, with no message. After 12 seconds the win was kept. `stet doc
+   PAGES.Saving` says that up to a minute can be lost, and README.md doesn't name this gap.
+3. **Should it be proved that a step uses only what the player can see?** README.md lists that as
+   proved: "It's chosen without seeing the originals." In a scratch copy I had `take_step` add every
+   true note about the originals to its notebook, and `stet prove` still passed. The tests caught
+   it, and the committed code doesn't do it, so the rule holds but that part is only tested.
