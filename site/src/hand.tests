@@ -87,3 +87,73 @@ test "the keyboard can swap, and the focus stays on the plinth" {
   tab.press_in("head D", "space")
   expect words(tab) == ["DUB", "CROCK", "CLAWN"] and tab.is_focused("head CL")
 }
+
+fn open_phone(height: Int) -> BrowserTab {
+  tab = open_blank_tab()
+  tab.add_touch_screen()
+  tab.resize(390, height)
+  tab.visit("/")
+  tab
+}
+
+fn chosen(tab: BrowserTab) -> List<Text> { tab.texts(css(".bone[aria-pressed=true] .tag")) }
+
+fn hold(tab: BrowserTab, bone: Str, time: Duration) {
+  tab.finger_down(bone, 28.0, 43.0)
+  wait(time)
+  tab.finger_up()
+}
+
+fn expect_just_the_heads_swapped(tab: BrowserTab) {
+  expect words(tab) == ["DUB", "CROCK", "CLAWN"] and chosen(tab) == []
+  tab.click("Undo")
+  expect words(tab) == untouched and tab.is_disabled("Undo")
+}
+
+test "two taps make one swap, however slow they are" {
+  (first, second) = each((0ms, 300ms), (1s, 1s))
+  tab = open_phone(844)
+  hold(tab, "head CL", first)
+  hold(tab, "head D", second)
+  expect_just_the_heads_swapped(tab)
+}
+
+test "two clicks make one swap, even if the second slips" {
+  tab = open_tab("/")
+  tab.click("head CL")
+  box = tab.bounding_box("head D")
+  tab.point_at("head D", box.width / 2.0, box.height / 2.0)
+  tab.pointer_down()
+  tab.point_at("head D", box.width / 2.0 + each(6.0, 12.0), box.height / 2.0)
+  tab.pointer_up()
+  expect_just_the_heads_swapped(tab)
+}
+
+test "a slow tap picks up a bone of another kind, and a second one puts it down" {
+  tab = open_phone(844)
+  tab.tap("head CL")
+  hold(tab, "tail WN", 1s)
+  expect chosen(tab) == ["WN"] and words(tab) == untouched
+  hold(tab, "tail WN", 1s)
+  expect chosen(tab) == [] and words(tab) == untouched
+}
+
+test "a finger's drag takes over from a bone that was already chosen" {
+  tab = open_phone(844)
+  tab.tap("head CL")
+  tab.finger_down("head D", 28.0, 43.0)
+  wait(300ms)
+  tab.finger_move("middle O", 28.0, 43.0)
+  tab.finger_up()
+  expect words(tab) == ["CLUB", "DOCK", "CRAWN"] and chosen(tab) == []
+}
+
+test "a swipe that begins on a bone scrolls the page, and chooses nothing" {
+  tab = open_phone(600)
+  top = tab.bounding_box("head CR").y
+  tab.finger_down("head CR", 28.0, 80.0)
+  tab.finger_move("head CR", 28.0, each(20.0, -80.0))
+  tab.finger_up()
+  expect tab.bounding_box("head CR").y < top
+  expect words(tab) == untouched and chosen(tab) == []
+}
