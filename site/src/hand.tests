@@ -1,5 +1,7 @@
+import random
 import test_tabs { BrowserTab, css, open_blank_tab, open_tab, wait }
 import ./helpers { advice, swap, words }
+import ./rules/bones { Role }
 
 with test_tabs
 
@@ -156,4 +158,81 @@ test "a swipe that begins on a bone scrolls the page, and chooses nothing" {
   tab.finger_up()
   expect tab.bounding_box("head CR").y < top
   expect words(tab) == untouched and chosen(tab) == []
+}
+
+// A plain model of the bones on show, a plinth at a time, and of which one is chosen.
+data Table { bones: List<Text>, chosen: Int? = none }
+
+fn Table.tap(edit self, place: Int) {
+  @chosen = match @chosen {
+    some(first) if first % 3 == place % 3 => {
+      @bones.swap(first, place)
+      none
+    }
+    else => place
+  }
+}
+
+fn Table.drag(edit self, place: Int, to: Int) {
+  @bones.swap(place, 3 * (to / 3) + place % 3)
+  @chosen = none
+}
+
+fn bone_at(place: Int, part: Str = "") -> Text {
+  css("#plinth-{place / 3} .bone.{Role.all[place % 3].name} {part}")
+}
+
+type Pointer = finger | mouse
+
+fn Pointer.press(self, tab: BrowserTab, target: Str, x: F64, y: F64) {
+  if self == :finger { return tab.finger_down(target, x, y) }
+  tab.point_at(target, x, y)
+  tab.pointer_down()
+}
+
+fn Pointer.move(self, tab: BrowserTab, target: Str, x: F64, y: F64) {
+  if self == :finger { tab.finger_move(target, x, y) } else { tab.point_at(target, x, y) }
+}
+
+fn Pointer.release(self, tab: BrowserTab) {
+  if self == :finger { tab.finger_up() } else { tab.pointer_up() }
+}
+
+type Course = still | slips | leaves | leaves_and_returns
+
+test "any press that stays in its bone's place is a tap, and any that leaves it is a drag" {
+  set_time_limit(3m)
+  (pointer, part) = (each(Pointer.finger, :mouse), each("", ".tag"))
+  tab = open_phone(844)
+  var model = Table { bones: tab.texts(css(".bone .tag")) }, rng = random.new(part.size)
+  var presses = [0ms, 200ms, 300ms, 1s, 3s].flat_map(time => Course.all.map(it => (time, it)))
+  rng.shuffle(edit presses)
+  for (time, course) in presses {
+    // A finger that moves at once is swiping.
+    if pointer == :finger and time < 300ms and course != :still { continue }
+    place = rng.below(9)
+    (pressed, home) = (tab.bounding_box(bone_at(place, part)), tab.bounding_box(bone_at(place)))
+    (across, down) = (0.2 + 0.6 * rng.float(), 0.3 + 0.6 * rng.float())
+    pointer.press(tab, bone_at(place, part), across * pressed.width, down * pressed.height)
+    wait(time)
+
+    other = (place + 1 + rng.below(8)) % 9
+    if course is :leaves | :leaves_and_returns { pointer.move(tab, bone_at(other), 28.0, 43.0) }
+    if course is :slips | :leaves_and_returns {
+      (x, y) = (rng.float() * (home.width - 2.0), rng.float() * (home.height - 2.0))
+      pointer.move(tab, bone_at(place), 1.0 + x, 1.0 + y)
+    }
+
+    pointer.release(tab)
+    match course {
+      :still | :slips => model.tap(place)
+      :leaves => model.drag(place, other)
+      :leaves_and_returns => model.drag(place, place)
+    }
+
+    wait(500ms)
+    expect tab.texts(css(".bone .tag")) == model.bones
+    expect chosen(tab) == if model.chosen is some(it) { [copy model.bones[it]] } else { [] }
+    expect tab.count(css(".is-carried, .is-target")) == 0
+  }
 }
