@@ -17,6 +17,10 @@ Choose two heads, two middles or two tails to swap them, or drag a bone to anoth
 note has a tick while the exhibits agree with it. You win when every skeleton is a word in the
 museum's catalog and every note has its tick. The words may stand in any order.
 
+- A press that stays in its bone's place, label included, is a tap, however long it lasts. Once it
+  has left that place it's a drag, even if it comes back. A finger may always roll 15 pixels. One
+  that slides further without resting first is a swipe, and chooses nothing, even if the page has
+  nowhere to scroll.
 - **Catalog** opens a worksheet of every word that the bones can spell, and **Hint** names two bones
   that belong together. A win with no hints in the fewest swaps is flawless. A swap that's undone
   isn't counted.
@@ -200,6 +204,7 @@ And these are tried on samples, except where it says "every":
 - With the most words, 101, the notes stay in view on a laptop, and every word can be marked by
   touch on a phone. A step's reason is in view on both.
 - Words of one family, such as bark, peel and rind, share their trait.
+- Presses by a finger or a mouse, of up to 3 seconds, are the taps and drags that a model says.
 - Dragging, touch, keys, saving and a phone's width.
 
 ### Neither

@@ -7,23 +7,36 @@ import ./rules/bones { Bone, Role, Swap }
 // A bone that has just been swapped, and where it's gliding in from, in pixels.
 data Glide { bone: Bone, plinth: Int, from: Point }
 
+// What the latest press on a bone has come to.
+type Stage =
+  | quick           // It hasn't rested or slipped, so it's left to the browser's click.
+  | in_place(Bone)  // It has lifted the bone, but is still a tap.
+  | dragged(Bone)   // It has left the bone's place.
+  | tapped(Bone)    // A finger has let go in the bone's place, and its touch is about to end.
+  | over
+
 const at_rest = Point { x: 0, y: 0 }
 
+// A browser lets a quick tap roll this many pixels, even past the edge of what it's on.
+const finger_roll = 15.0
+
 pub var held: Bone? = none
-pub var carried = at_rest     // How far the bone has been dragged from its place.
+pub var carried = at_rest     // How far the lifted bone is from its place.
 pub var target: Size? = none  // The plinth that it would be dropped on.
 var grip = at_rest            // Where it was pressed, from its own corner.
-var was_dragged = false       // Whether the latest press turned into a drag.
+var is_by_finger = false
+var stage = Stage.quick
 var glides: List<Glide> = []
 
 live drag = dragging.drag<Bone>(
   on.lift: lift(value),
   on.follow: follow(),
   on.drop: drop(),
-  on.cancel: put_down(),
+  on.cancel: if @stage is :dragged(_) { put_down() } else { lower() },
 )
 
-pub live is_dragging = @drag.is_lifted and @held is not none
+// The bone that's following the pointer.
+pub live lifted = if @stage is :in_place(bone) | :dragged(bone) { some(bone) } else { none }
 
 // An undo, another room or another tab may take the bone away from under the hand.
 task let_go {
@@ -32,12 +45,42 @@ task let_go {
   put_down()
 }
 
-// A bone of the same role trades places with the one in hand, and any other is picked up instead.
-pub fn choose(bone: Bone, event: PointerEvent) {
-  // The browser ends a drag with a click, which mustn't pick the bone up again. A click that comes
-  // from the keyboard has no count.
-  if @was_dragged and event.click_count > 0 { return }
+pub fn press(bone: Bone, event: PointerEvent) {
+  if @drag.begin(bone, event.handle) {
+    @grip = Point { x: event.x, y: event.y }
+    @is_by_finger = event.touch
+  }
 
+  // A second finger doesn't end the first one's drag.
+  if @lifted is none { @stage = :quick }
+}
+
+// A press that lifted its bone has been dealt with, though the browser may still end it with a
+// click. A click that comes from the keyboard has no count.
+pub fn click(bone: Bone, event: PointerEvent) {
+  if @stage == :quick or event.click_count == 0 { choose(bone) }
+}
+
+// Returns whether the touch was a slow tap, whose click has to be prevented. That would land on
+// whatever the move had brought under the finger, such as Play again.
+pub fn end_touch() -> Bool {
+  :tapped(bone) = @stage else return false
+  @stage = :over
+  choose(bone)
+  true
+}
+
+pub fn put_down() {
+  @held = none
+  lower()
+}
+
+pub fn glide_of(bone: Bone, plinth: Int) -> Point? {
+  @glides.first_where(glide => glide.bone == bone and glide.plinth == plinth)?.from
+}
+
+// A bone of the same role trades places with the one in hand, and any other is picked up instead.
+fn choose(bone: Bone) {
   if @held == bone {
     put_down()
   } else if @held?.role == bone.role and curator.game.plinth_of(bone) is some(plinth) {
@@ -47,39 +90,44 @@ pub fn choose(bone: Bone, event: PointerEvent) {
   }
 }
 
-pub fn put_down() {
-  @held = none
+fn lift(bone: Bone) {
+  @stage = :in_place(bone)
+  follow()
+}
+
+fn lower() {
+  if @lifted is not none { @stage = :over }
   @target = none
   @carried = at_rest
 }
 
-pub fn press(bone: Bone, event: PointerEvent) {
-  @was_dragged = false
-  if @drag.begin(bone, event.handle) { @grip = Point { x: event.x, y: event.y } }
-}
-
-pub fn glide_of(bone: Bone, plinth: Int) -> Point? {
-  @glides.first_where(glide => glide.bone == bone and glide.plinth == plinth)?.from
-}
-
-fn lift(bone: Bone) {
-  @held = bone
-  @was_dragged = true
-}
-
 fn follow() {
-  bone = @held else return
+  bone = @lifted else return
   from = curator.game.plinth_of(bone) else return
   (home, pointer) = (corner_of(from, bone.role), @drag.pointer)
   @carried = Point { x: pointer.x - @grip.x - home.x, y: pointer.y - @grip.y - home.y }
+  if @stage is :in_place(_) {
+    has_only_rolled = @is_by_finger and @carried.x.hypot(@carried.y) <= finger_roll
+    if has_only_rolled or is_in(pointer, place_of(from, bone.role)) { return }
+  }
+
+  @stage = :dragged(bone)
+  @held = bone
   @target = none
   for plinth in 0..curator.game.mounts.size {
-    if plinth != from and is_over(pointer, plinth) { @target = plinth }
+    if plinth != from and is_in(pointer, page.rect("#plinth-{plinth}")) { @target = plinth }
   }
 }
 
 fn drop() {
-  if @target is some(plinth) { trade_with(plinth) } else { put_down() }
+  match @stage {
+    :in_place(bone) => {
+      lower()
+      if @is_by_finger { @stage = :tapped(bone) } else { choose(bone) }
+    }
+    :dragged(_) => if @target is some(plinth) { trade_with(plinth) } else { put_down() }
+    else => {}
+  }
 }
 
 fn trade_with(to: Size) {
@@ -104,12 +152,22 @@ action glide(started: List<Glide>) {
   @glides = []
 }
 
+fn selector_of(plinth: Int, role: Role) -> Text { "#plinth-{plinth} .bone.{role.name}" }
+
 fn corner_of(plinth: Int, role: Role) -> Point {
-  box = page.rect("#plinth-{plinth} .bone.{role.name}") else return at_rest
+  box = page.rect(selector_of(plinth, role)) else return at_rest
   Point { x: box.x, y: box.y }
 }
 
-fn is_over(pointer: Point, plinth: Int) -> Bool {
-  box = page.rect("#plinth-{plinth}") else return false
+// A bone's place is its button, down to the foot of the label that hangs below it. The label goes
+// with the piece, so it's measured from that.
+fn place_of(plinth: Int, role: Role) -> page.Rect? {
+  button = selector_of(plinth, role)
+  (piece, label) = (try page.rect("{button} .piece"), try page.rect("{button} .tag"))
+  page.Rect { ..try page.rect(button), height: label.y + label.height - piece.y }
+}
+
+fn is_in(pointer: Point, area: page.Rect?) -> Bool {
+  box = area else return false
   box.x <= pointer.x <= box.x + box.width and box.y <= pointer.y <= box.y + box.height
 }

@@ -33,7 +33,8 @@ test "a carried bone stays under the pointer" {
 
 test "a bone that's dropped on the notes, or on its own skeleton, goes back" {
   tab = open_tab("/")
-  carry(tab, "head CL", each(css(".notebook"), "tail B", "head CL"))
+  carry(tab, "head CL", "head D")
+  tab.point_at(each(css(".notebook"), "tail B", "head CL"), 30.0, 30.0)
   expect tab.count(css(".is-target")) == 0
   tab.pointer_up()
   expect words(tab) == untouched and tab.count(css("[aria-pressed=true]")) == 0
@@ -204,7 +205,8 @@ test "any press that stays in its bone's place is a tap, and any that leaves it 
   set_time_limit(3m)
   (pointer, part) = (each(Pointer.finger, :mouse), each("", ".tag"))
   tab = open_phone(844)
-  var model = Table { bones: tab.texts(css(".bone .tag")) }, rng = random.new(part.size)
+  start = Table { bones: tab.texts(css(".bone .tag")) }
+  var model = copy start, rng = random.new(part.size)
   var presses = [0ms, 200ms, 300ms, 1s, 3s].flat_map(time => Course.all.map(it => (time, it)))
   rng.shuffle(edit presses)
   for (time, course) in presses {
@@ -234,5 +236,38 @@ test "any press that stays in its bone's place is a tap, and any that leaves it 
     expect tab.texts(css(".bone .tag")) == model.bones
     expect chosen(tab) == if model.chosen is some(it) { [copy model.bones[it]] } else { [] }
     expect tab.count(css(".is-carried, .is-target")) == 0
+    if tab.is_visible("Play again") {
+      tab.click("Play again")
+      model = copy start
+    }
   }
+}
+
+test "a slow tap may roll just past a bone's edge, as a quick one may" {
+  tab = open_phone(844)
+  tab.finger_down("head CL", 2.0, 43.0)
+  wait(each(0ms, 1s))
+  tab.finger_move("head CL", -4.0, 43.0)
+  tab.finger_up()
+  expect chosen(tab) == ["CL"]
+}
+
+test "a press that's interrupted in its place leaves the chosen bone chosen" {
+  tab = open_phone(844)
+  tab.tap("head CL")
+  tab.finger_down("head D", 28.0, 43.0)
+  wait(each(0ms, 1s))
+  expect chosen(tab) == ["CL"]
+  tab.cancel_touch()
+  expect chosen(tab) == ["CL"] and words(tab) == untouched
+  expect tab.count(css(".is-carried")) == 0
+}
+
+test "a slow tap that wins presses nothing in the report, which scrolls under the finger" {
+  tab = open_phone(300)
+  swap(tab, "head CL", "head D")
+  swap(tab, "middle O", "middle A")
+  tab.tap("tail CK")
+  hold(tab, "tail B", 300ms)
+  expect words(tab) == ["DUCK", "CRAB", "CLOWN"] and tab.is_focused(css(".report h2"))
 }

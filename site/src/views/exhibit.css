@@ -52,10 +52,11 @@
   .bone .tag { padding-inline: 0.2em; font-size: 0.85rem; letter-spacing: -0.02em }
 }
 
-/* A piece that's on the move passes in front of the other exhibits. */
+/* A piece that's on the move passes in front of the other exhibits. One that's gliding takes no
+   presses, since it wouldn't stay under them. */
 .piece { position: relative; display: block }
 .piece.is-carried { translate: var(--x) var(--y); cursor: grabbing }
-.piece.is-gliding { animation: glide 0.42s cubic-bezier(0.3, 0, 0.2, 1) }
+.piece.is-gliding { animation: glide 0.42s cubic-bezier(0.3, 0, 0.2, 1); pointer-events: none }
 .exhibit:has(.is-gliding), .bone:has(.is-gliding) { z-index: 2 }
 .exhibit:has(.is-carried), .bone:has(.is-carried) { z-index: 3 }
 .is-carried :global(.ink-rod), .is-gliding :global(.ink-rod) { opacity: 0 }
@@ -73,10 +74,10 @@
 .bone.tail { --glow: #f3ab9b }
 .bone.is-offered { --bone: var(--glow) }
 
-.bone[aria-pressed="true"]:enabled { --bone: #fff; z-index: 3 }
+.bone:is([aria-pressed="true"], :has(.is-carried)):enabled { --bone: #fff; z-index: 3 }
 .bone[aria-pressed="true"] .tag { outline: 3px solid white }
 
-.bone[aria-pressed="true"]:enabled :global(svg) {
+.bone:is([aria-pressed="true"], :has(.is-carried)):enabled :global(svg) {
   translate: 0 -6%;
   filter: drop-shadow(0 0 6px var(--glow));
 }

@@ -34,7 +34,7 @@ pub view Exhibit(creature: Creature, plinth: Int) {
 view BoneButton(creature: Creature, role: Role, plinth: Int) {
   live bone = creature.mount.bone(role)
   live is_held = hand.held == @bone
-  live is_carried = @is_held and hand.is_dragging
+  live is_carried = hand.lifted == @bone
   live glide = hand.glide_of(@bone, plinth)
   live offset = if @is_carried { some(hand.carried) } else { @glide }
 
@@ -44,8 +44,9 @@ view BoneButton(creature: Creature, role: Role, plinth: Int) {
     aria-label="{role.name} {@bone.letters.upper_ascii()}"
     aria-pressed={@is_held}
     disabled={curator.game.is_solved()}
-    on.click={hand.choose(@bone, event)}
+    on.click={hand.click(@bone, event)}
     on.pointerdown={if not curator.game.is_solved() { hand.press(@bone, event) }}
+    on.touchend={if hand.end_touch() { event.prevent_default() }}
   >
     <span
       key={@bone}

@@ -19,7 +19,7 @@ pub view Hall() {
     </header>
     <ol
       class="exhibits of-{curator.creatures.size}"
-      on.touchmove={if hand.is_dragging { event.prevent_default() }}
+      on.touchmove={if hand.lifted is not none { event.prevent_default() }}
     >
       for plinth, creature in curator.creatures key plinth {
         <Exhibit creature={creature} plinth={plinth}/>
