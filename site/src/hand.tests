@@ -271,3 +271,41 @@ test "a slow tap that wins presses nothing in the report, which scrolls under th
   hold(tab, "tail B", 300ms)
   expect words(tab) == ["DUCK", "CRAB", "CLOWN"] and tab.is_focused(css(".report h2"))
 }
+
+// Drags a bone by its middle, in a window that's too short for the page.
+fn carry_in_short_window(bone: Str, to: Str, x: F64, y: F64) -> BrowserTab {
+  tab = open_tab("/")
+  tab.resize(800, 600)
+  tab.hover(bone)
+  tab.pointer_down()
+  tab.point_at(to, x, y)
+  tab
+}
+
+// The pointer is at the middle of the carried bone, so this doesn't move it.
+fn turn_wheel(tab: BrowserTab, distance: F64) {
+  tab.scroll_by(css(".is-carried"), 0.0, distance)
+  wait(100ms)
+}
+
+fn highlighted(tab: BrowserTab) -> List<Text> { tab.texts(css(".is-target .placard strong")) }
+
+test "a bone that's dropped after a scroll goes to the skeleton that's now under it" {
+  tab = carry_in_short_window("head CL", "head CR", 50.0, 100.0)
+  piece = tab.bounding_box(css(".is-carried"))
+  expect highlighted(tab) == ["CROCK"]
+  turn_wheel(tab, 2000.0)
+  expect highlighted(tab) == ["DAWN"]
+  expect (tab.bounding_box(css(".is-carried")).y - piece.y).abs() < 1.5
+  tab.pointer_up()
+  expect words(tab) == ["DUB", "CROCK", "CLAWN"]
+}
+
+test "a bone goes back if a scroll has left no other skeleton under it" {
+  tab = carry_in_short_window("head CL", "tail CK", 50.0, 100.0)
+  expect highlighted(tab) == ["CROCK"]
+  turn_wheel(tab, 2000.0)
+  expect highlighted(tab) == []
+  tab.pointer_up()
+  expect words(tab) == untouched and chosen(tab) == []
+}
