@@ -1,5 +1,5 @@
 import random
-import test_tabs { BrowserTab, css, open_blank_tab, open_tab, wait }
+import test_tabs { BoundingBox, BrowserTab, css, open_blank_tab, open_tab, wait }
 import ./helpers { advice, swap, words }
 import ./rules/bones { Role }
 
@@ -308,4 +308,39 @@ test "a bone goes back if a scroll has left no other skeleton under it" {
   expect highlighted(tab) == []
   tab.pointer_up()
   expect words(tab) == untouched and chosen(tab) == []
+}
+
+test "however the page moves under a drag, the bone trades with the skeleton under the pointer" {
+  set_time_limit(3m)
+  tab = open_tab("/?wing=rotunda&number=2")
+  var model = Table { bones: tab.texts(css(".bone .tag")) }, rng = random.new(2)
+  for round in 0..24 {
+    tab.resize(800, 500)
+    place = rng.below(model.bones.size)
+    tab.hover(bone_at(place))
+    tab.pointer_down()
+    pointer = BoundingBox { x: 600.0 * rng.float(), y: 500.0 * rng.float(), width: 1, height: 1 }
+    museum = tab.bounding_box(css(".museum"))
+    tab.point_at(bone_at(place), -20.0, 50.0)
+    tab.point_at(css(".museum"), pointer.x - museum.x, pointer.y - museum.y)
+    piece = tab.bounding_box(css(".is-carried"))
+
+    if round % 3 < 2 {
+      tab.scroll_by(css(".is-carried"), 0.0, F64(rng.between(-300, 300)))
+    } else {
+      tab.resize(rng.between(600, 1200), 500)
+    }
+
+    wait(100ms)
+    under =
+      tab.bounding_boxes(css(".exhibit")).find_where(it => it.overlaps(pointer)) else place / 3
+    expect highlighted(tab) == if under == place / 3 { [] } else { [copy words(tab)[under]] }
+    now = tab.bounding_box(css(".is-carried"))
+    expect (now.x - piece.x).abs() < 1.5 and (now.y - piece.y).abs() < 1.5
+
+    tab.pointer_up()
+    model.drag(place, 3 * under)
+    expect tab.texts(css(".bone .tag")) == model.bones
+    wait(500ms)
+  }
 }
