@@ -21,6 +21,8 @@ museum's catalog and every note has its tick. The words may stand in any order.
   has left that place it's a drag, even if it comes back. A finger may always roll 15 pixels. One
   that slides further without resting first is a swipe, and chooses nothing, even if the page has
   nowhere to scroll.
+- A dragged bone stays with the pointer while the page scrolls, and trades with the skeleton that's
+  under the pointer when you let go.
 - **Catalog** opens a worksheet of every word that the bones can spell, and **Hint** names two bones
   that belong together. A win with no hints in the fewest swaps is flawless. A swap that's undone
   isn't counted.
@@ -205,6 +207,7 @@ And these are tried on samples, except where it says "every":
   touch on a phone. A step's reason is in view on both.
 - Words of one family, such as bark, peel and rind, share their trait.
 - Presses by a finger or a mouse, of up to 3 seconds, are the taps and drags that a model says.
+  A drop goes to the skeleton under the pointer, after a scroll or a change of the window's size.
 - Dragging, touch, keys, saving and a phone's width.
 
 ### Neither

@@ -45,6 +45,16 @@ task let_go {
   put_down()
 }
 
+// The page may scroll or be laid out afresh under a pointer that isn't moving.
+task keep_up {
+  run while @lifted is not none
+
+  loop {
+    _ = await Window.next_frame()
+    follow()
+  }
+}
+
 pub fn press(bone: Bone, event: PointerEvent) {
   if @drag.begin(bone, event.handle) {
     @grip = Point { x: event.x, y: event.y }
@@ -120,6 +130,8 @@ fn follow() {
 }
 
 fn drop() {
+  // The page may have moved since the last frame.
+  follow()
   match @stage {
     :in_place(bone) => {
       lower()
