@@ -152,3 +152,68 @@ test "each step's reason is in view, and its button stays put, however far the w
     expect tab.bounding_box("Explain a step") == button
   }
 }
+
+fn after_a_step(address: Str, width: Int, height: Int) -> BrowserTab {
+  tab = open_blank_tab()
+  tab.add_touch_screen()
+  tab.resize(width, height)
+  tab.visit(address)
+  tab.tap("Catalog")
+  tab.tap("Explain a step")
+  tab
+}
+
+// Scrolls each of a pane's items to the pane's foot, if it has to, and expects to see all of it.
+fn expect_all_in_reach(tab: BrowserTab, pane: Str, items: Str) {
+  window = tab.bounding_box(css("dialog {pane}"))
+  expect is_inside(window, tab.bounding_box(css("dialog")))
+  var boxes = tab.bounding_boxes(css("dialog {items}"))
+  var headings = headings_in(tab, pane)
+  for i in 0..boxes.size {
+    if not is_clear(boxes[i], window, headings) {
+      tab.scroll_by(css("dialog {pane}"), 0.0, foot_of(boxes[i]) - foot_of(window))
+      boxes = tab.bounding_boxes(css("dialog {items}"))
+      headings = headings_in(tab, pane)
+    }
+
+    expect is_clear(boxes[i], window, headings)
+  }
+}
+
+// These stay at the top of the words, and may cover one.
+fn headings_in(tab: BrowserTab, pane: Str) -> List<BoundingBox> {
+  if pane == ".words" { tab.bounding_boxes(css("dialog .heads header")) } else { [] }
+}
+
+fn foot_of(box: BoundingBox) -> F64 { box.y + box.height }
+
+fn is_clear(box: BoundingBox, window: BoundingBox, headings: [BoundingBox]) -> Bool {
+  inner = BoundingBox { ..box, y: box.y + 1.0, height: box.height - 2.0 }
+  is_inside(box, window) and not headings.any(it => it.overlaps(inner))
+}
+
+fn expect_whole_worksheet_in_reach(tab: BrowserTab) {
+  expect_all_in_reach(tab, ".reason", ".reason > *")
+  expect_all_in_reach(tab, ".evidence", ".note")
+  expect_all_in_reach(tab, ".words", ".word")
+}
+
+test "on a small phone held sideways, a step leaves the words there to be marked" {
+  set_time_limit(2m)
+  (width, height) = each((640, 280), (568, 320))
+  tab = after_a_step("/", width, height)
+  expect crossed(tab) == "CLACK CROCK CROWN DAB DAWN" and tab.count(css("dialog .note")) == 3
+  expect_whole_worksheet_in_reach(tab)
+  tab.tap("Circle DUCK")
+  expect circled(tab) == "DUCK"
+}
+
+test "on a small phone held sideways, each of the most words is in reach after a step" {
+  set_time_limit(4m)
+  (width, height) = each((640, 280), (568, 320))
+  tab = after_a_step(most_words, width, height)
+  expect tab.count(css("dialog .word")) == 101
+  expect_whole_worksheet_in_reach(tab)
+  tab.tap("Circle RUT")
+  expect circled(tab) == "RUT"
+}
