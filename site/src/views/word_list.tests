@@ -217,3 +217,25 @@ test "on a small phone held sideways, each of the most words is in reach after a
   tab.tap("Circle RUT")
   expect circled(tab) == "RUT"
 }
+
+// Of the steps from a blank worksheet, Rotunda 20's first has the longest reason, and Rotunda 382
+// has a word with the longest list of traits.
+test "in a window of any shape, the longest reason leaves every word and note in reach" {
+  set_time_limit(6m)
+  tab = after_a_step("/?wing=rotunda&number={each(20, 382)}", 1280, 800)
+  shapes = [(568, 320), (640, 280), (667, 331), (833, 280), (1400, 300), (844, 390), (568, 481)]
+  for (width, height) in shapes[..] + [(568, 568), (320, 568)] {
+    tab.resize(width, height)
+    expect is_inside(tab.bounding_box(css("dialog")), BoundingBox {
+      x: 0.0,
+      y: 0.0,
+      width: F64(width),
+      height: F64(height),
+    })
+
+    expect not tab.overflows_horizontally(css("dialog, .evidence, dialog .words, .reason"))
+    panes = tab.bounding_boxes(css("dialog :is(.words, .evidence, .reason, .buttons)"))
+    expect panes.all(pane => panes.count(it => it.overlaps(pane)) == 1)
+    expect_whole_worksheet_in_reach(tab)
+  }
+}
