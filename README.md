@@ -64,7 +64,8 @@ stop a swap or a win, and count as neither swaps nor hints.
 Otherwise it changes nothing, and says that every word is circled, or that there's no simple step.
 
 - A step that changes a mark counts as one hint in the report, and adds no telegram. Its reason
-  stays on show until the next move, or a reload.
+  stays on show until the next move, or a reload. It's under the words, or under the notes in a low
+  window, such as a phone held sideways.
 - Undo takes back only swaps, and Start over keeps the marks and the count of steps. **Clear marks**
   keeps the count. Only Play again forgets it, and that clears the marks too.
 - After a win the worksheet can still be read, but its marks can't change and it takes no steps.
@@ -204,7 +205,8 @@ And these are tried on samples, except where it says "every":
   a mark.
 - The H key gives the hint that the button does, and circles don't disable the button.
 - With the most words, 101, the notes stay in view on a laptop, and every word can be marked by
-  touch on a phone. A step's reason is in view on both.
+  touch on a phone. A step's reason is in view on both. After a step, each word, each note and the
+  reason can be scrolled into view in nine shapes of window, down to 640 by 280 and 568 by 320.
 - Words of one family, such as bark, peel and rind, share their trait.
 - Presses by a finger or a mouse, of up to 3 seconds, are the taps and drags that a model says.
   A drop goes to the skeleton under the pointer, after a scroll or a change of the window's size.

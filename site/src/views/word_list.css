@@ -5,7 +5,7 @@
   grid-template:
     "words evidence" minmax(0, 1fr)
     "actions evidence" auto
-    / minmax(0, 1fr) 19rem;
+    / minmax(0, 1fr) min(19rem, 44%);
   gap: 0.5rem 0.8rem;
   min-height: 0;
 }
@@ -112,5 +112,21 @@ small { padding-left: 0.35rem; line-height: 1.15; font-style: italic; color: var
 }
 
 @media (max-width: 52rem) and (orientation: portrait) {
-  .worksheet { grid-template: "evidence" fit-content(32%) "words" minmax(0, 1fr) "actions" auto / minmax(0, 1fr) }
+  .worksheet { grid-template: "evidence" fit-content(32%) "words" minmax(8rem, 1fr) "actions" auto / minmax(0, 1fr) }
+}
+
+/* A low window has no room for a reason under the words, so it goes under the notes. The last row
+   is only as high as the buttons. */
+@media (max-height: 30rem) and (orientation: landscape) {
+  .worksheet {
+    grid-template-areas: "words evidence" "words reason" "actions reason";
+    grid-template-rows: minmax(0, 1fr) auto fit-content(0);
+  }
+
+  .worksheet:not(:has(:global(.reason))) .evidence { grid-row: 1 / -1 }
+  .actions { display: contents }
+  .buttons { grid-area: actions }
+  .buttons button { padding-inline: 0.5rem }
+  [role="status"] { grid-area: reason; align-self: end; min-height: 0 }
+  [role="status"] :global(.reason) { margin: 0 }
 }

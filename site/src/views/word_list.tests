@@ -163,7 +163,7 @@ fn after_a_step(address: Str, width: Int, height: Int) -> BrowserTab {
   tab
 }
 
-// Scrolls each of a pane's items to the pane's foot, if it has to, and expects to see all of it.
+// Scrolls each of a pane's items to the pane's top, if it has to, and expects to see all of it.
 fn expect_all_in_reach(tab: BrowserTab, pane: Str, items: Str) {
   window = tab.bounding_box(css("dialog {pane}"))
   expect is_inside(window, tab.bounding_box(css("dialog")))
@@ -171,7 +171,8 @@ fn expect_all_in_reach(tab: BrowserTab, pane: Str, items: Str) {
   var headings = headings_in(tab, pane)
   for i in 0..boxes.size {
     if not is_clear(boxes[i], window, headings) {
-      tab.scroll_by(css("dialog {pane}"), 0.0, foot_of(boxes[i]) - foot_of(window))
+      top = window.y + (headings.first()?.height else 0.0)
+      tab.scroll_by(css("dialog {pane}"), 0.0, boxes[i].y - top - 1.0)
       boxes = tab.bounding_boxes(css("dialog {items}"))
       headings = headings_in(tab, pane)
     }
@@ -184,8 +185,6 @@ fn expect_all_in_reach(tab: BrowserTab, pane: Str, items: Str) {
 fn headings_in(tab: BrowserTab, pane: Str) -> List<BoundingBox> {
   if pane == ".words" { tab.bounding_boxes(css("dialog .heads header")) } else { [] }
 }
-
-fn foot_of(box: BoundingBox) -> F64 { box.y + box.height }
 
 fn is_clear(box: BoundingBox, window: BoundingBox, headings: [BoundingBox]) -> Bool {
   inner = BoundingBox { ..box, y: box.y + 1.0, height: box.height - 2.0 }
