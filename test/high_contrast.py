@@ -8,6 +8,7 @@ THEMES = {
     "forced dark colors": {"forced-colors": "active", "prefers-color-scheme": "dark"},
 }
 CATALOG = ".tools button:last-child"
+CLEAR_MARKS = ".actions button:last-child"
 
 # The words that have each kind of line on their chunks, going by the styles that are in effect.
 LINES = """list => {
@@ -37,7 +38,47 @@ def only_a_circled_word_has_a_ring(tab):
     assert lines == {"ring": "DUCK", "through": "CRAB", "dashes": dimmed}, lines
 
 
-CHECKS = [only_a_circled_word_has_a_ring]
+def every_state_of_a_word_looks_different(tab):
+    """This compares pictures, so it holds however the states are drawn."""
+    tab.click(CATALOG)
+    for word, rival in [("DUCK", "DAWN"), ("CLOWN", "CROWN"), ("CRAB", "CLUB")]:
+        chunks = f".word:has(#state-{word.lower()}) .chunks"
+        states = {
+            "plain": [],
+            "circled": [f"Circle {word}"],
+            "crossed": [f"Cross out {word}"],
+            "dimmed": [f"Circle {rival}"],
+            "crossed and dimmed": [f"Cross out {word}", f"Circle {rival}"],
+        }
+        seen, place = {}, tab.box(chunks)
+        for state, buttons in states.items():
+            for button in buttons:
+                tab.click(f"[aria-label='{button}']")
+            picture = tab.picture(chunks)
+            for other, earlier in seen.items():
+                changed = sum(abs(a - b) > 48 for a, b in zip(picture, earlier))
+                assert changed >= 40, f"{word} looks the same {other} and {state}"
+            seen[state] = picture
+            assert tab.box(chunks) == place, f"{word} moves when it's {state}"
+            tab.click(CLEAR_MARKS)
+
+
+def the_skeleton_under_a_dragged_bone_stands_out(tab):
+    look = """it => {
+      const style = getComputedStyle(it, "::before")
+      return [style.borderTopWidth, style.borderTopColor]
+    }"""
+    tab.mouse("Pressed", "[aria-label='head CL']")
+    tab.mouse("Moved", "[aria-label='head D']")
+    target, other = (tab.on(f"{it} .skeleton-row", look) for it in [".is-target", "#plinth-1"])
+    assert target != other, "its alcove has the same outline as the others"
+
+
+CHECKS = [
+    only_a_circled_word_has_a_ring,
+    every_state_of_a_word_looks_different,
+    the_skeleton_under_a_dragged_bone_stands_out,
+]
 
 failures = 0
 for theme, media in THEMES.items():

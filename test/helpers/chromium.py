@@ -55,6 +55,26 @@ class Tab:
 
     def click(self, selector):
         self.on(selector, "it => it.click()")
+        self.on("body", "_ => Promise.allSettled(document.getAnimations().map(it => it.finished))")
+
+    def box(self, selector):
+        return self.on(selector, "it => it.getBoundingClientRect().toJSON()")
+
+    def picture(self, selector):
+        """How green each of an element's pixels is, from 0 to 255, which is near to how bright."""
+        png = self.call("Page.captureScreenshot", clip={**self.box(selector), "scale": 1})["data"]
+        return self.on(selector, f"""async _ => {{
+          const image = await createImageBitmap(new Blob([Uint8Array.from(atob("{png}"), c => c.charCodeAt())]))
+          const pen = new OffscreenCanvas(image.width, image.height).getContext("2d")
+          pen.drawImage(image, 0, 0)
+          return [...pen.getImageData(0, 0, image.width, image.height).data.filter((_, i) => i % 4 == 1)]
+        }}""")
+
+    def mouse(self, action, selector):
+        """Has the mouse "Pressed" or "Moved" at an element's middle, with its button down."""
+        box = self.box(selector)
+        x, y = box["x"] + box["width"] / 2, box["y"] + box["height"] / 2
+        self.call("Input.dispatchMouseEvent", type=f"mouse{action}", x=x, y=y, button="left", buttons=1)
 
 
 @contextlib.contextmanager
