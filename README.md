@@ -6,6 +6,7 @@ with their proper bodies.
 
     stet run --watch    # serves the page at http://127.0.0.1:8080
     stet test           # needs Node 22.15 or later, and Chromium
+    stet test --scripts # also tries high contrast, which needs Python 3.10 or later
     stet release        # writes a static site to site/dist
 
 It's HTML and SVG, written in Stet. Stet's pages are experimental, and this one has only been tried
@@ -47,7 +48,8 @@ phone. Each word has a button to cross it out and one to circle it, and pressing
 clears the mark. A circle dims the other words that share a bone with it. They keep their own marks,
 and can't be circled. A word is *left* if it's neither crossed out nor dimmed, and each head counts
 its words that are left. Until the win, a placard shows its word's mark. Marks move no bones, never
-stop a swap or a win, and count as neither swaps nor hints.
+stop a swap or a win, and count as neither swaps nor hints. In any theme, including high contrast, a
+circled word has a ring, a crossed one has a line through it and a dimmed one has dashes.
 
 **Explain a step** does the first of these that applies, and says which words it changed and why.
 
@@ -207,6 +209,8 @@ And these are tried on samples, except where it says "every":
 - With the most words, 101, the notes stay in view on a laptop, and every word can be marked by
   touch on a phone. A step's reason is in view on both. After a step, each word, each note and the
   reason can be scrolled into view in nine shapes of window, down to 640 by 280 and 568 by 320.
+- In forced colors, light and dark, each state of a word looks different, and the skeleton under a
+  dragged bone is outlined. test/high_contrast.py emulates them, which a page test can't.
 - Words of one family, such as bark, peel and rind, share their trait.
 - Presses by a finger or a mouse, of up to 3 seconds, are the taps and drags that a model says.
   A drop goes to the skeleton under the pointer, after a scroll or a change of the window's size.

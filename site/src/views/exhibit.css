@@ -62,6 +62,8 @@
 .is-carried :global(.ink-rod), .is-gliding :global(.ink-rod) { opacity: 0 }
 .is-target .skeleton-row::before { filter: brightness(1.4); border-color: var(--brass) }
 
+@media (forced-colors: active) { .is-target .skeleton-row::before { border: 4px solid Highlight } }
+
 @keyframes glide { from { translate: var(--x) var(--y) } }
 
 @media (hover: hover) {

@@ -69,18 +69,17 @@ small { padding-left: 0.35rem; line-height: 1.15; font-style: italic; color: var
   position: relative;
   display: flex;
   gap: 1px;
-  padding: 2px;
+  padding: 4px;
   font-size: 0.87rem;
-  border: 2px solid transparent;
-  border-radius: 1rem;
 }
 
 .chunks .tag { min-width: 1.2em; padding-inline: 0.2em; letter-spacing: 0 }
 
 /* Each state has a shape of its own: a ring, a line through the word, or dashes around its chunks.
-   None changes the word's size, so a mark never moves the rows. */
-.is-circled .chunks { border-color: var(--ink) }
-.is-crossed .chunks::after { content: ""; position: absolute; inset: 50% 0 auto; border-top: 2px solid var(--ink); rotate: -5deg }
+   None changes the word's size, so a mark never moves the rows. A line is only there when it's
+   meant to show, since forced colors would paint a transparent one. */
+.is-circled .chunks::before { content: ""; position: absolute; inset: 0; border: 2px solid var(--ink); border-radius: 1rem }
+.is-crossed .chunks::after { content: ""; position: absolute; inset: 50% 2px auto; border-top: 2px solid var(--ink); rotate: -5deg }
 .is-crossed .tag, .is-dimmed .tag { color: var(--pencil); background: none }
 .is-dimmed .tag { box-shadow: none; outline: 1px dashed; outline-offset: -1px }
 
