@@ -188,6 +188,39 @@ test "if only circled pairs are left and a note has a pair to bring together, Hi
   expect tab.is_visible(nothing_spent)
 }
 
+fn circle_the_originals() -> BrowserTab {
+  tab = open_tab("/")
+  on_worksheet(tab, ["Circle DUCK", "Circle CRAB", "Circle CLOWN"])
+  tab
+}
+
+fn notices(tab: BrowserTab) -> Int { tab.count(css(".toast"), showing: nothing_spent) }
+
+test "a notice that was dismissed comes back at the next press, and goes with the next swap" {
+  tab = circle_the_originals()
+  tab.click("Hint")
+  tab.click("Dismiss")
+  expect notices(tab) == 0
+  for _ in 0..3 {
+    tab.click("Hint")
+    expect notices(tab) == 1 and telegrams(tab) == []
+  }
+
+  swap(tab, "head CL", "head D")
+  expect notices(tab) == 0
+  swap(tab, "middle O", "middle A")
+  swap(tab, "tail B", "tail CK")
+  expect tab.texts(css(".report h2")) == ["A flawless restoration!"]
+}
+
+test "the notice doesn't outlast a quick win" {
+  tab = circle_the_originals()
+  tab.click("Hint")
+  expect notices(tab) == 1
+  helpers.solve_first_collection(tab)
+  expect notices(tab) == 0
+}
+
 test "the H key says nothing while the button is disabled, or after a win" {
   tab = open_tab("/")
   while tab.is_enabled("Hint") { tab.click("Hint") }
