@@ -94,6 +94,8 @@ two bones are both in one circled word.
 - If they hold every such pair, and a note or a telegram does join two bones that are apart, Hint
   says so and counts for nothing. It doesn't judge a mark, but you can infer from it that every pair
   is on a plinth, in the notebook or in a circled word.
+- Each such press leaves one notice on show for five seconds. It goes sooner if you dismiss it or
+  leave the room, or at the room's next move in any tab.
 - Marks never disable the button, since that would show whether they're right as they were made.
 
 ## The rules, and how they're kept
@@ -206,6 +208,7 @@ And these are tried on samples, except where it says "every":
   left, the telegrams and the report's hints agree with it in two tabs, and only a step comments on
   a mark.
 - The H key gives the hint that the button does, and circles don't disable the button.
+- A free press of Hint leaves one notice, which goes at each kind of move.
 - With the most words, 101, the notes stay in view on a laptop, and every word can be marked by
   touch on a phone. A step's reason is in view on both. After a step, each word, each note and the
   reason can be scrolled into view in nine shapes of window, down to 640 by 280 and 568 by 320.

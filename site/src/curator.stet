@@ -89,15 +89,19 @@ pub fn ask_for_hint() {
   }
 }
 
-const notice_time = 5s
-
-// More presses don't pile up notices over the notebook.
+// Only a toast that has a button goes when its caller is stopped, so this one has an OK.
 action say_no_hint_was_spent() {
-  skip if running
+  restart if running
 
   notice = "No hint was spent. A note or a telegram already joins two bones that are apart."
-  toasts.show(notice, duration: notice_time)
-  await sleep(notice_time)
+  _ = await toasts.show_with_button(notice, "OK", duration: 5s)
+}
+
+// The notice is about the game as it stood, so it goes with a move in any tab, or with the room.
+task withdraw_notice {
+  restart on @collection, @progress
+
+  say_no_hint_was_spent.stop()
 }
 
 // With none, this clears the word's mark.
