@@ -138,7 +138,8 @@ site/src/rules, mostly on `Puzzle`, `Game`, `Worksheet`, `take_step` and `Journa
   word.
 - A step never crosses out an original, or circles any other word.
 - It calls a mark a mistake only if it is one, and does nothing else while there is one.
-- Any other step follows from the notebook and your marks. It's chosen without seeing the originals.
+- Any other step follows from the notebook and your marks. It's chosen without seeing the originals,
+  from nothing but the worksheet and the notebook.
 - A step makes the marks that it reports and no others, and reports a change only if it made one. If
   it says that every word is circled, every original is.
 

@@ -35,6 +35,10 @@ pub fn take_step(edit sheet: Worksheet, game: Game) -> Step {
     agrees_with(old sheet, game.puzzle.originals)
   }
 
+  // Any other step depends on nothing but the worksheet and the notebook.
+  claim result is :mistake(_, _)
+    or result == deduce(old sheet, game.hints.reversed() + game.puzzle.notes)
+
   // If it says that every word is circled, then every original is.
   claim if result is :all_circled {
     game.puzzle.originals.all(word => sheet.mark_on(word) == :circle)
