@@ -54,7 +54,8 @@ circled word has a ring, a crossed one has a line through it and a dimmed one ha
 **Explain a step** does the first of these that applies, and says which words it changed and why.
 
 1. It clears the alphabetically first mistake, which is a cross on an original or a circle on any
-   other word. Nothing else tells you whether a mark is right.
+   other word. Nothing else tells you whether a mark is right, except for what you can infer from a
+   free press of Hint (below).
 2. It quotes the topmost note or telegram that rules out words that are left, and crosses them out.
    Such a word has a bone that the note names, and on a plinth it would make the note disagree.
 3. It finds the first *need* that just one word left can meet, and circles that word, unless it's
@@ -230,12 +231,16 @@ catalog knows of each word, or says "not in the catalog".
 The rude list, site/src/rules/data/unprintable.txt, is the limit: the bones can still spell a rude
 word that it lacks. It's in ROT13, and leaves out everyday words such as COOT, NIP and DIKE.
 
+A browser that crashes can lose its latest moves, even a win, since it may take up to a minute to
+write them to disk.
+
 A browser has no lock on its storage, so if two tabs save within a few milliseconds, one tab's move
 can be lost. A tab that's still running the page from before the replacements doesn't know of them,
 so when it saves, the rooms that have one go back to their starts. Seals and creatures stay. In the
 same way, a tab from before the worksheet drops every room's marks and count of steps when it saves.
 
 The worksheet's labels and announcements are tested as markup, and not with a real screen reader.
+Touch and high contrast are emulated, and haven't been tried on a real device.
 
 ### Changing the puzzles
 

@@ -37,7 +37,7 @@ also tried keys during a drag and in a dialog, touch, double clicks, Back, a win
 another tab, two tabs marking at once, full and blocked storage, a save cut short, and nine sizes
 of phone or tablet. I broke none of the proved rules.
 
-### A bug
+### A bug, since fixed
 
 1. **On a small phone held sideways, a step's reason hides the whole worksheet.** In a window of
    640 by 280, open Cabinet 1, and press Catalog and then Explain a step. The words should still be
@@ -47,7 +47,7 @@ of phone or tablet. I broke none of the proved rules.
    320 the list has 11 pixels, and at 667 by 331 it has one row. Nothing is lost, and the words come
    back after a swap, a hint or a reload. Upright phones were fine.
 
-### For the owner to decide
+### Questions, which the owner has since settled
 
 1. **Should the catalog know more senses and words?** A few rooms still refuse a fair second answer.
    In Cabinet 492, HUG, MOLE and SLIP get a cross for "At least one of the finds was a part of the
@@ -80,7 +80,7 @@ impossible swaps or another puzzle's moves, and then checked Undo, the win, Play
 collection in a wing that was all but finished. I broke none of the proved rules, and saw no wrong
 verdict. The code hasn't changed since the second review, so its bug and questions still stand.
 
-### Bugs
+### Bugs, all since fixed
 
 1. **A slow tap doesn't choose a bone, and drops the one that was chosen.** On a touch screen of 390
    by 844, open Cabinet 1 and tap the head CL. Then rest a finger on the head D for 0.3 s, and lift
@@ -100,7 +100,7 @@ verdict. The code hasn't changed since the second review, so its bug and questio
    with D, since the bone is dropped on DAWN. The bone and the highlight scroll away with CROCK, and
    the plinths read CRUB, CLOCK and DAWN. Undo takes it back.
 
-### For the owner to decide
+### Questions, which the owner has since settled
 
 1. **Should a step say "Try a hint" when there's none?** In Gallery 225, swap the head M with R, then
    B, then P, to get ROOR, BAT, PEAK and MOLE. Press Hint once, which disables it, and then Explain a
