@@ -4,10 +4,10 @@ A word puzzle in a museum. Every skeleton spells a real word, but the heads, mid
 been mixed up, and only the field notes can sort them out. Get it right, and the creatures are drawn
 with their proper bodies.
 
-    stet run --watch    # serves the page at http://127.0.0.1:8080
-    stet test           # needs Node 22.15 or later, and Chromium
-    stet test --scripts # also tries high contrast, which needs Python 3.10 or later
-    stet release        # writes a static site to site/dist
+    stet run --watch     # serves the page at http://127.0.0.1:8080
+    stet test            # needs Node 22.15 or later, and Chromium
+    stet test --scripts  # also tries high contrast, which needs Python 3.10 or later
+    stet release         # writes a static site to site/dist
 
 It's HTML and SVG, written in Stet. Stet's pages are experimental, and this one has only been tried
 in Chromium.

@@ -344,3 +344,13 @@ test "however the page moves under a drag, the bone trades with the skeleton und
     wait(500ms)
   }
 }
+
+test "while a bone glides in, a press where its label will be chooses it" {
+  tab = open_phone(844)
+  (home, label) = (tab.bounding_box(bone_at(0)), tab.bounding_box(bone_at(0, ".tag")))
+  swap(tab, "head CL", "head D")
+  tab.finger_down(bone_at(0), home.width / 2.0, label.y + label.height / 2.0 - home.y)
+  wait(each(0ms, 1s))
+  tab.finger_up()
+  expect chosen(tab) == ["D"]
+}

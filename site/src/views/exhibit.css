@@ -53,10 +53,11 @@
 }
 
 /* A piece that's on the move passes in front of the other exhibits. One that's gliding takes no
-   presses, since it wouldn't stay under them. */
+   presses, since it wouldn't stay under them. Its button takes them, down to its label's place. */
 .piece { position: relative; display: block }
 .piece.is-carried { translate: var(--x) var(--y); cursor: grabbing }
 .piece.is-gliding { animation: glide 0.42s cubic-bezier(0.3, 0, 0.2, 1); pointer-events: none }
+.bone:has(.is-gliding)::after { content: ""; position: absolute; inset: 100% 0 -1.1rem }
 .exhibit:has(.is-gliding), .bone:has(.is-gliding) { z-index: 2 }
 .exhibit:has(.is-carried), .bone:has(.is-carried) { z-index: 3 }
 .is-carried :global(.ink-rod), .is-gliding :global(.ink-rod) { opacity: 0 }
