@@ -1,6 +1,6 @@
 import random
-import test_tabs { BrowserTab, css, open_blank_tab, open_tab }
-import ./helpers { circled, crossed, verdicts, words }
+import test_tabs { BrowserTab, css, open_tab }
+import ./helpers { circled, crossed, open_with_save, saved_text, verdicts, words, write_save }
 import ./reader { labels_of, mounts_on, notes_on, open_collection }
 import ./rules/bones { Mount, Role }
 import ./rules/model
@@ -17,9 +17,7 @@ const saved_win = `{"entries":[{"collection":{"wing":"cabinet","number":1},"prog
   + `"skull":"horned","frame":"shelled","tail":"plume"}]}`
 
 test "a game that the first version saved opens as it was left" {
-  tab = open_tab("/")
-  tab.store(:local, "the-wrong-head", saved_win)
-  tab.reload()
+  tab = open_with_save(saved_win)
   expect words(tab) == ["DUCK", "CRAB", "CLOWN"] and tab.texts(css("nav b")) == ["1 restored"]
   expect tab.texts(css(".telegram p")) == ["The middle U and the tail CK were found together."]
   tab.click("Menagerie")
@@ -32,9 +30,7 @@ const saved_in_old_puzzle = `{"entries":[{"collection":{"wing":"gallery","number
   + `"restored":[],"creatures":[]}`
 
 test "a room whose puzzle was replaced opens at its new start, and is then saved like any other" {
-  tab = open_blank_tab()
-  tab.store(:local, "the-wrong-head", saved_in_old_puzzle)
-  tab.visit("/")
+  tab = open_with_save(saved_in_old_puzzle)
   expect tab.address() == "/?wing=gallery&number=161"
   expect words(tab) == ["HILL", "BUN", "LAP", "PAIL"]
   expect tab.count(css(".telegram")) == 0 and tab.is_disabled("Undo")
@@ -69,9 +65,7 @@ fn menagerie_of(tab: BrowserTab) -> List<Text> {
 
 test "a win in a puzzle that was replaced keeps its seal and its creatures, and is counted once" {
   set_time_limit(2m)
-  tab = open_blank_tab()
-  tab.store(:local, "the-wrong-head", won_in_old_puzzle)
-  tab.visit("/?wing=vaults&number=247")
+  tab = open_with_save(won_in_old_puzzle, address: "/?wing=vaults&number=247")
   expect words(tab) == ["GANNET", "BOBBLE", "RANGER", "BANDIT"] and tab.is_disabled("Undo")
   expect tab.count(css(".seal")) == 1 and tab.count(css(".report")) == 0
   expect tab.texts(css("nav [aria-current] b")) == ["1 restored"]
@@ -87,7 +81,7 @@ test "a win in a puzzle that was replaced keeps its seal and its creatures, and 
 
 test "a swap doesn't erase a win that another tab saved at the same moment" {
   tab = open_tab("/?wing=gallery&number=1")
-  tab.store(:local, "the-wrong-head", saved_win, is_heard: false)
+  write_save(tab, saved_win, is_heard: false)
   expect tab.count(css("nav b")) == 0
   helpers.swap(tab, "head H", "head M")
   tab.reload()
@@ -98,7 +92,7 @@ test "a swap doesn't erase a win that another tab saved at the same moment" {
 
 test "a hint in a tab that missed a save doesn't erase that game" {
   tab = open_tab("/")
-  tab.store(:local, "the-wrong-head", saved_win, is_heard: false)
+  write_save(tab, saved_win, is_heard: false)
   tab.click("Hint")
   tab.reload()
   expect words(tab) == ["DUCK", "CRAB", "CLOWN"]
@@ -113,13 +107,13 @@ test "no move in a tab that's behind changes the saved game, and the tab catches
   ahead = open_tab("/", browser: "other")
   helpers.swap(ahead, "tail B", "tail WN")
   ahead.click("Hint")
-  newest = ahead.stored(:local, "the-wrong-head")
+  newest = saved_text(ahead)
 
   behind = open_tab("/")
   helpers.swap(behind, "head CL", "head D")
   helpers.swap(behind, "middle O", "middle A")
   if move == :play_again { helpers.swap(behind, "tail B", "tail CK") }
-  behind.store(:local, "the-wrong-head", newest, is_heard: false)
+  write_save(behind, newest, is_heard: false)
   match move {
     :swap => helpers.swap(behind, "head CR", "head D")
     :winning_swap => helpers.swap(behind, "tail B", "tail CK")
@@ -131,7 +125,7 @@ test "no move in a tab that's behind changes the saved game, and the tab catches
     :clear_marks => helpers.on_worksheet(behind, ["Clear marks"])
   }
 
-  expect behind.stored(:local, "the-wrong-head") == newest
+  expect saved_text(behind) == newest
   expect words(behind) == ["CLUWN", "CROCK", "DAB"] and notes_on(behind) == notes_on(ahead)
 
   // Now that it has caught up, its moves count again.
@@ -144,31 +138,25 @@ const saved_unmarked = `{"entries":[{"collection":{"wing":"cabinet","number":1},
   + `{"swaps":[{"role":"middle","from":1,"to":2}],"hints":[0]}}],"restored":[],"creatures":[]}`
 
 test "an older save opens unmarked, and a tab that missed a mark is refused its own" {
-  tab = open_blank_tab()
-  tab.store(:local, "the-wrong-head", saved_unmarked)
-  tab.visit("/")
+  tab = open_with_save(saved_unmarked)
   expect words(tab) == ["CLUB", "CRACK", "DOWN"] and tab.count(css(".telegram")) == 1
   tab.click("Catalog")
   expect crossed(tab) == "" and circled(tab) == ""
   tab.click("Cross out DOCK")
-  newest = tab.stored(:local, "the-wrong-head")
+  newest = saved_text(tab)
 
-  behind = open_blank_tab(browser: "other")
-  behind.store(:local, "the-wrong-head", saved_unmarked)
-  behind.visit("/")
-  behind.store(:local, "the-wrong-head", newest, is_heard: false)
+  behind = open_with_save(saved_unmarked, browser: "other")
+  write_save(behind, newest, is_heard: false)
   behind.click("Catalog")
   expect crossed(behind) == ""
   behind.click("Circle CRAB")
   expect crossed(behind) == "DOCK" and circled(behind) == ""
-  expect behind.stored(:local, "the-wrong-head") == newest
+  expect saved_text(behind) == newest
 }
 
 test "saved marks that couldn't have been made are ignored, and the rest of the save is used" {
   marks = `"marks":{"crossed":["","hippopotamus","dock"],"circled":["club","crab","clawn"]},"hints"`
-  tab = open_blank_tab()
-  tab.store(:local, "the-wrong-head", saved_unmarked.replace(`"hints"`, marks))
-  tab.visit("/")
+  tab = open_with_save(saved_unmarked.replace(`"hints"`, marks))
   expect words(tab) == ["CLUB", "CRACK", "DOWN"] and tab.count(css("[role=alert]")) == 0
   tab.click("Catalog")
   expect crossed(tab) == "DOCK" and circled(tab) == "CLUB"

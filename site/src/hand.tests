@@ -1,6 +1,6 @@
 import random
-import test_tabs { BoundingBox, BrowserTab, css, open_blank_tab, open_tab, wait }
-import ./helpers { advice, swap, words }
+import test_tabs { BoundingBox, BrowserTab, css, open_tab, wait }
+import ./helpers { advice, open_touch_screen, swap, words }
 import ./rules/bones { Role }
 
 with test_tabs
@@ -67,9 +67,7 @@ test "Undo puts down the bone in hand" {
 }
 
 test "a finger can tap two bones or drag one, and a touch that's canceled swaps nothing" {
-  tab = open_blank_tab()
-  tab.add_touch_screen()
-  tab.visit("/")
+  tab = open_touch_screen(1280, 800)
   tab.tap("middle O")
   tab.tap("middle A")
   expect words(tab) == ["CLUB", "CRACK", "DOWN"]
@@ -91,14 +89,6 @@ test "the keyboard can swap, and the focus stays on the plinth" {
   expect words(tab) == ["DUB", "CROCK", "CLAWN"] and tab.is_focused("head CL")
 }
 
-fn open_phone(height: Int) -> BrowserTab {
-  tab = open_blank_tab()
-  tab.add_touch_screen()
-  tab.resize(390, height)
-  tab.visit("/")
-  tab
-}
-
 fn chosen(tab: BrowserTab) -> List<Text> { tab.texts(css(".bone[aria-pressed=true] .tag")) }
 
 fn hold(tab: BrowserTab, bone: Str, time: Duration) {
@@ -115,7 +105,7 @@ fn expect_just_the_heads_swapped(tab: BrowserTab) {
 
 test "two taps make one swap, however slow they are" {
   (first, second) = each((0ms, 300ms), (1s, 1s))
-  tab = open_phone(844)
+  tab = open_touch_screen(390, 844)
   hold(tab, "head CL", first)
   hold(tab, "head D", second)
   expect_just_the_heads_swapped(tab)
@@ -133,7 +123,7 @@ test "two clicks make one swap, even if the second slips" {
 }
 
 test "a slow tap picks up a bone of another kind, and a second one puts it down" {
-  tab = open_phone(844)
+  tab = open_touch_screen(390, 844)
   tab.tap("head CL")
   hold(tab, "tail WN", 1s)
   expect chosen(tab) == ["WN"] and words(tab) == untouched
@@ -142,7 +132,7 @@ test "a slow tap picks up a bone of another kind, and a second one puts it down"
 }
 
 test "a finger's drag takes over from a bone that was already chosen" {
-  tab = open_phone(844)
+  tab = open_touch_screen(390, 844)
   tab.tap("head CL")
   tab.finger_down("head D", 28.0, 43.0)
   wait(300ms)
@@ -152,7 +142,7 @@ test "a finger's drag takes over from a bone that was already chosen" {
 }
 
 test "a swipe that begins on a bone scrolls the page, and chooses nothing" {
-  tab = open_phone(600)
+  tab = open_touch_screen(390, 600)
   top = tab.bounding_box("head CR").y
   tab.finger_down("head CR", 28.0, 80.0)
   tab.finger_move("head CR", 28.0, each(20.0, -80.0))
@@ -204,7 +194,7 @@ type Course = still | slips | leaves | leaves_and_returns
 test "any press that stays in its bone's place is a tap, and any that leaves it is a drag" {
   set_time_limit(3m)
   (pointer, part) = (each(Pointer.finger, :mouse), each("", ".tag"))
-  tab = open_phone(844)
+  tab = open_touch_screen(390, 844)
   start = Table { bones: tab.texts(css(".bone .tag")) }
   var model = copy start, rng = random.new(part.size)
   var presses = [0ms, 200ms, 300ms, 1s, 3s].flat_map(time => Course.all.map(it => (time, it)))
@@ -244,7 +234,7 @@ test "any press that stays in its bone's place is a tap, and any that leaves it 
 }
 
 test "a slow tap may roll just past a bone's edge, as a quick one may" {
-  tab = open_phone(844)
+  tab = open_touch_screen(390, 844)
   tab.finger_down("head CL", 2.0, 43.0)
   wait(each(0ms, 1s))
   tab.finger_move("head CL", -4.0, 43.0)
@@ -253,7 +243,7 @@ test "a slow tap may roll just past a bone's edge, as a quick one may" {
 }
 
 test "a press that's interrupted in its place leaves the chosen bone chosen" {
-  tab = open_phone(844)
+  tab = open_touch_screen(390, 844)
   tab.tap("head CL")
   tab.finger_down("head D", 28.0, 43.0)
   wait(each(0ms, 1s))
@@ -264,7 +254,7 @@ test "a press that's interrupted in its place leaves the chosen bone chosen" {
 }
 
 test "a slow tap that wins presses nothing in the report, which scrolls under the finger" {
-  tab = open_phone(300)
+  tab = open_touch_screen(390, 300)
   swap(tab, "head CL", "head D")
   swap(tab, "middle O", "middle A")
   tab.tap("tail CK")
@@ -346,7 +336,7 @@ test "however the page moves under a drag, the bone trades with the skeleton und
 }
 
 test "while a bone glides in, a press where its label will be chooses it" {
-  tab = open_phone(844)
+  tab = open_touch_screen(390, 844)
   (home, label) = (tab.bounding_box(bone_at(0)), tab.bounding_box(bone_at(0, ".tag")))
   swap(tab, "head CL", "head D")
   tab.finger_down(bone_at(0), home.width / 2.0, label.y + label.height / 2.0 - home.y)

@@ -1,4 +1,37 @@
-import test_tabs { BrowserTab, css }
+// What the page's tests share: ways to open it, to play, and to read what it shows.
+import test_tabs { BrowserTab, css, open_blank_tab, open_tab }
+
+const save_key = "the-wrong-head"
+
+pub fn open_with_save(text: Str, address: Str = "/", browser: Str = "tab") -> BrowserTab {
+  tab = open_blank_tab(browser: browser)
+  write_save(tab, text)
+  tab.visit(address)
+  tab
+}
+
+pub fn open_touch_screen(width: Int, height: Int, address: Str = "/") -> BrowserTab {
+  tab = open_blank_tab()
+  tab.add_touch_screen()
+  tab.resize(width, height)
+  tab.visit(address)
+  tab
+}
+
+pub fn open_worksheet(address: Str) -> BrowserTab {
+  tab = open_tab(address)
+  tab.click("Catalog")
+  tab
+}
+
+pub fn saved_text(tab: BrowserTab) -> Text {
+  tab.stored(:local, save_key) else panic("nothing has been saved")
+}
+
+// Writes the save as another tab would. A tab that doesn't hear of it is then behind.
+pub fn write_save(tab: BrowserTab, text: Str, is_heard: Bool = true) {
+  tab.store(:local, save_key, text, is_heard: is_heard)
+}
 
 pub fn swap(tab: BrowserTab, first: Str, second: Str) {
   tab.click(first)

@@ -1,17 +1,10 @@
-import test_tabs { BrowserTab, css, open_blank_tab, open_tab, role }
-import ../helpers { swap, words }
+import test_tabs { BrowserTab, css, open_tab, role }
+import ../helpers { open_with_save, saved_text, swap, words, write_save }
 
 with test_tabs
 
 const warning = "Your saved progress couldn't be read, so the museum has opened empty."
 const damaged = `{"entries":[],"restored":[{"wing":"cabinet","number":501}],"creatures":[]}`
-
-fn open_with_save(text: Str) -> BrowserTab {
-  tab = open_blank_tab()
-  tab.store(:local, "the-wrong-head", text)
-  tab.visit("/")
-  tab
-}
 
 fn alerts(tab: BrowserTab) -> List<Text> { tab.texts(role(:alert)) }
 
@@ -64,7 +57,7 @@ test "the warning stays in other rooms, and after a move that couldn't be saved"
   expect alerts(tab) == [warning]
   tab.set_storage_full(true)
   tab.click("Hint")
-  expect tab.stored(:local, "the-wrong-head") == damaged and alerts(tab).has(warning)
+  expect saved_text(tab) == damaged and alerts(tab).has(warning)
   tab.set_storage_full(false)
   swap(tab, "tail R", "tail G")
   expect not alerts(tab).has(warning)
@@ -72,7 +65,7 @@ test "the warning stays in other rooms, and after a move that couldn't be saved"
 
 test "a tab that's open when the save is damaged warns of it, and its next move saves its game" {
   (tab, other) = (open_with_save(sound), open_tab("/"))
-  tab.store(:local, "the-wrong-head", damaged)
+  write_save(tab, damaged)
   expect words(tab) == ["CLUB", "CRACK", "DOWN"] and alerts(tab) == [warning]
   tab.click("Hint")
   expect alerts(tab) == [] and alerts(other) == []
@@ -82,7 +75,7 @@ test "a tab that's open when the save is damaged warns of it, and its next move 
 
 test "a tab that missed the damage loses nothing by its next move" {
   tab = open_with_save(sound)
-  tab.store(:local, "the-wrong-head", damaged, is_heard: false)
+  write_save(tab, damaged, is_heard: false)
   tab.click("Hint")
   tab.reload()
   expect words(tab) == ["CLUB", "CRACK", "DOWN"] and tab.texts(css("nav b")) == ["1 restored"]

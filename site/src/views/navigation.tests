@@ -1,5 +1,5 @@
 import test_tabs { css, open_tab }
-import ../helpers { advice, solve_first_collection, swap, words }
+import ../helpers { advice, solve_first_collection, swap, words, write_save }
 import ../reader
 
 with test_tabs
@@ -71,7 +71,7 @@ test "two tabs take turns at one collection, and a third stays in its own room" 
 
 test "the game goes on if its saved text is damaged, or storage is full" {
   tab = open_tab("/")
-  tab.store(:local, "the-wrong-head", "\{\"entries\": 7")
+  write_save(tab, "\{\"entries\": 7")
   tab.reload()
   tab.set_storage_full(true)
   solve_first_collection(tab)

@@ -1,14 +1,11 @@
 import test_tabs { BrowserTab, css, open_tab }
-import ../helpers { circled, counts_left, crossed, explain, reason, swap, words }
+import ../helpers {
+  circled, counts_left, crossed, explain, open_worksheet, reason, saved_text, swap, words,
+  write_save,
+}
 import ../reader
 
 with test_tabs
-
-fn open_worksheet(address: Str) -> BrowserTab {
-  tab = open_tab(address)
-  tab.click("Catalog")
-  tab
-}
 
 fn report(tab: BrowserTab) -> List<Text> { tab.texts(css(".report h2, .report p")) }
 
@@ -107,10 +104,10 @@ test "a word is crossed out if it would leave a bone with no word" {
 test "when there's no simple step, nothing changes and nothing is counted" {
   tab = open_worksheet("/?wing=gallery&number=225")
   _ = explain(tab, 7)
-  saved = tab.stored(:local, "the-wrong-head")
+  saved = saved_text(tab)
   expect explain(tab, 1) == ["There's no simple step from here. Try a hint."]
   expect helpers.words_that_are(tab, ["left", "circled"]) == "BAT BOOK MAT MOLE PEAR ROLE ROOK"
-  expect circled(tab) == "PEAR" and tab.stored(:local, "the-wrong-head") == saved
+  expect circled(tab) == "PEAR" and saved_text(tab) == saved
   tab.click("Close")
   reader.solve(tab)
   expect report(tab)[1].starts_with("With 7 hints,")
@@ -145,11 +142,11 @@ test "a reason goes with the next move in any tab, and doesn't follow to another
 test "a step in a tab that's behind is refused, and gives nothing away" {
   ahead = open_tab("/", browser: "other")
   helpers.on_worksheet(ahead, ["Cross out DUCK", "Cross out DOCK"])
-  newest = ahead.stored(:local, "the-wrong-head")
+  newest = saved_text(ahead)
   behind = open_worksheet("/")
   behind.click("Cross out DUCK")
-  behind.store(:local, "the-wrong-head", newest, is_heard: false)
+  write_save(behind, newest, is_heard: false)
   expect explain(behind, 1) == [""] and crossed(behind) == "DOCK DUCK"
-  expect behind.stored(:local, "the-wrong-head") == newest
+  expect saved_text(behind) == newest
   expect explain(behind, 1) == ["Cleared the cross on DUCK. That mark was a mistake."]
 }

@@ -1,5 +1,7 @@
 import test_tabs { BrowserTab, css, open_tab, wait }
-import ../helpers { circled, crossed, explain, on_worksheet, swap, verdicts, words }
+import ../helpers {
+  circled, crossed, explain, on_worksheet, saved_text, swap, verdicts, words, write_save,
+}
 import ../reader { labels_of, mounts_on, open_collection }
 import ../rules/dig { Collection, Wing }
 import ../rules/model
@@ -22,7 +24,7 @@ test "Undo takes back a real swap, even if an impossible one was saved after it"
   tab = open_tab("/")
   swaps = `[{"role": "head", "from": 0, "to": 2}, {"role": "head", "from": 0, "to": 9}]`
   entry = `{"collection": {"wing": "cabinet", "number": 1}, "progress": {"swaps": ` + swaps + "}}"
-  tab.store(:local, "the-wrong-head", `{"entries": [` + entry + "]}")
+  write_save(tab, `{"entries": [` + entry + "]}")
   expect words(tab) == ["DUB", "CROCK", "CLAWN"]
   tab.click("Undo")
   expect words(tab) == ["CLUB", "CROCK", "DAWN"] and tab.is_disabled("Undo")
@@ -173,11 +175,11 @@ const nothing_spent =
 test "if only circled pairs are left and a note has a pair to bring together, Hint says so for free" {
   tab = open_tab("/")
   on_worksheet(tab, ["Circle DUCK", "Circle CLOWN", "Circle CRAB"])
-  saved = tab.stored(:local, "the-wrong-head")
+  saved = saved_text(tab)
   expect not tab.is_visible(nothing_spent)
   if each(true, false) { tab.click("Hint") } else { tab.press("h") }
   expect tab.is_visible(nothing_spent) and telegrams(tab) == []
-  expect tab.stored(:local, "the-wrong-head") == saved
+  expect saved_text(tab) == saved
 
   // It's only shown once at a time.
   tab.click("Hint")

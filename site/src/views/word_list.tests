@@ -1,5 +1,8 @@
-import test_tabs { BoundingBox, BrowserTab, css, open_blank_tab, open_tab }
-import ../helpers { circled, counts_left, crossed, on_worksheet, swap, words, words_that_are }
+import test_tabs { BoundingBox, BrowserTab, css, open_tab }
+import ../helpers {
+  circled, counts_left, crossed, on_worksheet, open_touch_screen, open_worksheet, swap, words,
+  words_that_are,
+}
 
 with test_tabs
 
@@ -15,8 +18,7 @@ test "the worksheet shows each word's chunks, how many are left, and the notes a
 }
 
 test "a circle dims the words that share a bone with it, and those can't be circled" {
-  tab = open_tab("/")
-  tab.click("Catalog")
+  tab = open_worksheet("/")
   tab.click("Cross out DUCK")
   tab.click("Circle CLUB")
   expect crossed(tab) == "DUCK" and circled(tab) == "CLUB"
@@ -35,8 +37,7 @@ test "a circle dims the words that share a bone with it, and those can't be circ
 }
 
 test "the keyboard crosses a word out, circles it and clears it, and keeps its place" {
-  tab = open_tab("/")
-  tab.click("Catalog")
+  tab = open_worksheet("/")
   tab.press_in("Cross out DOCK", "enter")
   expect crossed(tab) == "DOCK" and tab.attribute("Cross out DOCK", "aria-pressed") == "true"
   tab.press("tab")
@@ -123,10 +124,7 @@ test "on a laptop, all the notes stay in view beside any word that's being marke
 
 test "on a phone, the notes can be read and every word marked by touch, with no sideways scroll" {
   set_time_limit(6m)
-  tab = open_blank_tab()
-  tab.add_touch_screen()
-  tab.resize(390, 800)
-  tab.visit(most_words)
+  tab = open_touch_screen(390, 800, address: most_words)
   tab.tap("Catalog")
   listed = tab.texts(css("dialog .word strong"))
   for word in listed { tab.tap("Cross out {word}") }
@@ -154,10 +152,7 @@ test "each step's reason is in view, and its button stays put, however far the w
 }
 
 fn after_a_step(address: Str, width: Int, height: Int) -> BrowserTab {
-  tab = open_blank_tab()
-  tab.add_touch_screen()
-  tab.resize(width, height)
-  tab.visit(address)
+  tab = open_touch_screen(width, height, address: address)
   tab.tap("Catalog")
   tab.tap("Explain a step")
   tab
