@@ -1,8 +1,5 @@
 import test_tabs { BrowserTab, css, open_tab }
-import ../helpers {
-  circled, counts_left, crossed, explain, open_worksheet, reason, saved_text, swap, words,
-  write_save,
-}
+import ../helpers { circled, counts_left, crossed, explain, open_worksheet, reason, saved_text, swap, words, write_save }
 import ../reader
 
 with test_tabs

@@ -1,7 +1,5 @@
 import test_tabs { BrowserTab, css, open_tab, wait }
-import ../helpers {
-  circled, crossed, explain, on_worksheet, saved_text, swap, verdicts, words, write_save,
-}
+import ../helpers { circled, crossed, explain, on_worksheet, saved_text, swap, verdicts, words, write_save }
 import ../reader { labels_of, mounts_on, open_collection }
 import ../rules/dig { Collection, Wing }
 import ../rules/model

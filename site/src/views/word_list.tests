@@ -1,8 +1,5 @@
 import test_tabs { BoundingBox, BrowserTab, css, open_tab }
-import ../helpers {
-  circled, counts_left, crossed, on_worksheet, open_touch_screen, open_worksheet, swap, words,
-  words_that_are,
-}
+import ../helpers { circled, counts_left, crossed, on_worksheet, open_touch_screen, open_worksheet, swap, words, words_that_are }
 
 with test_tabs
 
