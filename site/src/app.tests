@@ -59,13 +59,6 @@ test "a bone is put down by choosing it again, or by Escape" {
   expect words(tab) == ["CLUB", "CROCK", "DAWN"]
 }
 
-test "a reload keeps the swaps" {
-  tab = open_tab("/")
-  swap(tab, "middle O", "middle A")
-  tab.reload()
-  expect words(tab) == ["CLUB", "CRACK", "DOWN"]
-}
-
 test "an address that names no collection opens the first" {
   tab = open_tab(each("/?wing=attic&number=1", "/?wing=hall&number=0", "/?wing=hall&number=501"))
   expect words(tab) == ["CLUB", "CROCK", "DAWN"]

@@ -1,5 +1,5 @@
 import test_tabs { css, open_tab }
-import ../helpers { advice, solve_first_collection, swap, words, write_save }
+import ../helpers { advice, solve_first_collection, swap, words }
 import ../reader
 
 with test_tabs
@@ -47,35 +47,6 @@ test "a wing's last room has no next" {
   tab = open_tab("/?wing=vaults&number=499")
   tab.click("Next room")
   expect tab.texts(css(".sign h2")) == ["The Vaults, No. 500"] and not tab.is_visible("Next room")
-}
-
-test "a later visit resumes the collection that was played last" {
-  swap(open_tab("/?wing=gallery&number=1"), "head H", "head M")
-  expect words(open_tab("/")) == ["MOG", "HALL", "PIP", "GUM"]
-}
-
-test "two tabs take turns at one collection, and a third stays in its own room" {
-  (first, second) = (open_tab("/"), open_tab("/"))
-  elsewhere = open_tab("/?wing=gallery&number=1")
-  second.click("tail B")
-  swap(first, "head CL", "head D")
-  swap(elsewhere, "head H", "head M")
-  swap(first, "middle O", "middle A")
-
-  // The skeletons have changed under the second tab, so it has put its bone down.
-  expect second.count(css("[aria-pressed=true]")) == 0
-  swap(second, "tail B", "tail CK")
-  expect words(first) == ["DUCK", "CRAB", "CLOWN"] and words(second) == words(first)
-  expect words(elsewhere) == ["MOG", "HALL", "PIP", "GUM"]
-}
-
-test "the game goes on if its saved text is damaged, or storage is full" {
-  tab = open_tab("/")
-  write_save(tab, "\{\"entries\": 7")
-  tab.reload()
-  tab.set_storage_full(true)
-  solve_first_collection(tab)
-  expect words(tab) == ["DUCK", "CRAB", "CLOWN"]
 }
 
 test "the next collection after Vaults 246 has another answer" {

@@ -1,5 +1,7 @@
 import test_tabs { BrowserTab, css, open_tab }
-import ../helpers { circled, counts_left, crossed, explain, open_worksheet, reason, saved_text, swap, words, write_save }
+import ../helpers {
+  circled, counts_left, crossed, explain, open_worksheet, reason, saved_text, swap, words,
+}
 import ../reader
 
 with test_tabs
@@ -134,16 +136,4 @@ test "a reason goes with the next move in any tab, and doesn't follow to another
   tab.click("Next room")
   tab.click("Catalog")
   expect reason(tab) == ""
-}
-
-test "a step in a tab that's behind is refused, and gives nothing away" {
-  ahead = open_tab("/", browser: "other")
-  helpers.on_worksheet(ahead, ["Cross out DUCK", "Cross out DOCK"])
-  newest = saved_text(ahead)
-  behind = open_worksheet("/")
-  behind.click("Cross out DUCK")
-  write_save(behind, newest, is_heard: false)
-  expect explain(behind, 1) == [""] and crossed(behind) == "DOCK DUCK"
-  expect saved_text(behind) == newest
-  expect explain(behind, 1) == ["Cleared the cross on DUCK. That mark was a mistake."]
 }

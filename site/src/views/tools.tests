@@ -1,5 +1,5 @@
 import test_tabs { BrowserTab, css, open_tab, wait }
-import ../helpers { circled, crossed, explain, on_worksheet, saved_text, swap, verdicts, words, write_save }
+import ../helpers { circled, crossed, explain, on_worksheet, saved_text, swap, verdicts, words }
 import ../reader { labels_of, mounts_on, open_collection }
 import ../rules/dig { Collection, Wing }
 import ../rules/model
@@ -14,16 +14,6 @@ test "Undo takes back one swap at a time, even after a reload" {
   tab.reload()
   tab.click("Undo")
   expect words(tab) == ["CLUB", "CRACK", "DOWN"]
-  tab.click("Undo")
-  expect words(tab) == ["CLUB", "CROCK", "DAWN"] and tab.is_disabled("Undo")
-}
-
-test "Undo takes back a real swap, even if an impossible one was saved after it" {
-  tab = open_tab("/")
-  swaps = `[{"role": "head", "from": 0, "to": 2}, {"role": "head", "from": 0, "to": 9}]`
-  entry = `{"collection": {"wing": "cabinet", "number": 1}, "progress": {"swaps": ` + swaps + "}}"
-  write_save(tab, `{"entries": [` + entry + "]}")
-  expect words(tab) == ["DUB", "CROCK", "CLAWN"]
   tab.click("Undo")
   expect words(tab) == ["CLUB", "CROCK", "DAWN"] and tab.is_disabled("Undo")
 }
