@@ -55,6 +55,12 @@ pub fn verdicts(tab: BrowserTab) -> List<Text> {
   })
 }
 
+// The pair that each telegram joins, from the top.
+pub fn telegrams(tab: BrowserTab) -> List<Text> {
+  tab.texts(css(".telegram p"))
+    .map(it => it.replace("The ", "").replace(" were found together.", ""))
+}
+
 // The open worksheet's words that a screen reader is told are in one of these states.
 pub fn words_that_are(tab: BrowserTab, states: [Str]) -> Text {
   (listed, told) = (tab.texts(css("dialog .word strong")), tab.texts(css("dialog .word .state")))

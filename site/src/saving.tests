@@ -1,9 +1,6 @@
 // What the page keeps in the browser, and what it makes of a save that's old, damaged or shared.
 import test_tabs { BrowserTab, css, open_tab, role }
-import ./helpers {
-  circled, crossed, explain, on_worksheet, open_with_save, open_worksheet, saved_text,
-  solve_first_collection, swap, words, write_save,
-}
+import ./helpers { circled, crossed, explain, on_worksheet, open_with_save, open_worksheet, saved_text, solve_first_collection, swap, words, write_save }
 import ./reader { notes_on }
 import ./sample_saves
 

@@ -1,7 +1,5 @@
 import test_tabs { BrowserTab, css, open_tab }
-import ../helpers {
-  circled, counts_left, crossed, explain, open_worksheet, reason, saved_text, swap, words,
-}
+import ../helpers { circled, counts_left, crossed, explain, open_worksheet, reason, saved_text, swap, words }
 import ../reader
 
 with test_tabs

@@ -1,7 +1,37 @@
 import test_tabs { BoundingBox, BrowserTab, css, open_tab }
 import ../helpers { circled, counts_left, crossed, on_worksheet, open_touch_screen, open_worksheet, swap, words, words_that_are }
+import ../reader { labels_of, mounts_on, open_collection }
+import ../rules/dig { Collection, Wing }
+import ../rules/model
 
 with test_tabs
+
+test "the catalog lists each word that the bones can spell, under its head" {
+  tab = open_worksheet("/")
+  expect tab.texts(css("dialog h3")) == ["CL", "CR", "D"]
+  expect tab.texts(css("dialog strong")).join(" ")
+    == "CLACK CLOCK CLOWN CLUB CLUCK CRAB CRACK CROCK CROWN DAB DAWN DOCK DOWN DUB DUCK"
+  expect tab.texts(css("dialog small")).last() == "edible, animal, flies, water"
+  tab.click("Close")
+  expect tab.count(css("dialog")) == 0
+}
+
+test "in every wing, the catalog has just the words that the model spells from the bones on show" {
+  set_time_limit(2m)
+  wing = Wing.all[each(0..Wing.all.size)]
+  tab = open_collection(Collection { wing, number: each(3, 77, 250, 499) })
+  on_show = mounts_on(tab)
+  heads = model.column(on_show, :head).sorted()
+  tab.click("Catalog")
+  expect tab.texts(css("dialog h3")) == heads.map(head => head.upper_ascii())
+  for place, head in heads {
+    section = "dialog section:nth-child({place + 1})"
+    expected = model.spellable(on_show).filter(mount => mount.head == head)
+    expect tab.texts(css("{section} strong")) == expected.map(it => model.word(it).upper_ascii())
+    expect tab.texts(css("{section} small:not(:empty)"))
+      == expected.map(it => labels_of(it).join(", ")).filter(labels => not labels.is_empty())
+  }
+}
 
 test "the worksheet shows each word's chunks, how many are left, and the notes and telegrams" {
   tab = open_tab("/")
