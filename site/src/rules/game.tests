@@ -1,4 +1,5 @@
 import random
+import ./bones { Bone }
 import ./dig
 import ./helpers { head, tail }
 import ./worksheet { Mark }
@@ -45,6 +46,24 @@ test "a bone is found on its plinth" {
 
 fn Game.words_in_order(self) -> List<Text> { @mounts.map(mount => mount.spelling()) }
 
+// The first two bones that a telegram or a note joins, and that are apart on the plinths.
+fn broken_pair(game: Game) -> (Bone, Bone)? {
+  for note in game.hints + game.puzzle.notes {
+    if note is :together(first, second) and not note.is_true_of(game.mounts) {
+      return (first, second)
+    }
+  }
+
+  none
+}
+
+// The swap that puts the bone on its partner's plinth.
+fn swap_bringing(bone: Bone, partner: Bone, game: Game) -> Swap {
+  from = game.plinth_of(bone) else panic("the bone isn't on show")
+  to = game.plinth_of(partner) else panic("its partner isn't on show")
+  Swap { role: bone.role, from, to }
+}
+
 test "following the hints, one at a time, solves any collection" {
   found = dig.Collection { wing: each(dig.Wing.cabinet, :rotunda, :vaults), number: 7 }.dig()
   var progress = Progress {}
@@ -58,8 +77,8 @@ test "following the hints, one at a time, solves any collection" {
     game = Game(found, progress)
     if game.next_hint([]) is some(position) {
       progress.hints.push(position)
-    } else if mending_swap(game) is some(swap) {
-      progress.swaps.push(swap)
+    } else if broken_pair(game) is some((first, second)) {
+      progress.swaps.push(swap_bringing(second, first, game))
     }
   }
 
@@ -93,42 +112,18 @@ fn follow_hints(found: Puzzle, circles: Circles, edit rng: random.Rng) {
     if hint is some(position) { progress.hints.push(position) }
     expect Game(found, progress).hints[game.hints.size..].first() == paper.take_hint(game.mounts)
     if game.is_solved() { return }
-    if hint is none {
-      progress.swaps.push(homing_swap(game) else panic("the player is stuck"))
-    }
+    if hint is not none { continue }
+
+    // Circles hold some telegrams back, and without them, bringing one bone to the other could
+    // break one pair to mend another forever. So each bone goes to its own head.
+    (first, second) = broken_pair(game) else panic("the player is stuck")
+    original = found.originals.first_where(mount => mount.has(first)) else panic("a bone is lost")
+    home = original.bone(:head)
+    stray = if game.plinth_of(first) == game.plinth_of(home) { second } else { first }
+    progress.swaps.push(swap_bringing(stray, home, game))
   }
 
   panic("the game wasn't won")
-}
-
-// Takes a bone of a broken joint to its own head. With so few telegrams, `mending_swap` can break
-// one joint to mend another forever.
-fn homing_swap(game: Game) -> Swap? {
-  for note in game.hints + game.puzzle.notes {
-    :together(first, second) = note else continue
-    if note.is_true_of(game.mounts) { continue }
-    original = try game.puzzle.originals.first_where(mount => mount.has(first))
-    home = try game.plinth_of(original.bone(:head))
-    stray = if game.plinth_of(first) == home { second } else { first }
-    return Swap { role: stray.role, from: try game.plinth_of(stray), to: home }
-  }
-
-  none
-}
-
-// Brings the second bone of a broken joint to the first.
-fn mending_swap(game: Game) -> Swap? {
-  for note in game.hints + game.puzzle.notes {
-    :together(first, second) = note else continue
-    if note.is_true_of(game.mounts) { continue }
-    return Swap {
-      role: second.role,
-      from: try game.plinth_of(second),
-      to: try game.plinth_of(first),
-    }
-  }
-
-  none
 }
 
 test "a saved hint that doesn't exist is skipped" {
