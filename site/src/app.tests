@@ -29,6 +29,14 @@ test "the placards, the notes and the advice follow each swap" {
   expect advice(tab) == "2 skeletons aren't words in the catalog."
 }
 
+test "the advice speaks of one note in the singular" {
+  tab = open_tab("/")
+  swap(tab, "middle O", "middle A")
+  swap(tab, "tail B", "tail CK")
+  expect words(tab) == ["CLUCK", "CRAB", "DOWN"]
+  expect advice(tab) == "They're all words, but 1 note disagrees."
+}
+
 test "the right words win, and then the bones stay put" {
   tab = open_tab("/")
   solve_first_collection(tab)

@@ -14,6 +14,10 @@ fn carry(tab: BrowserTab, bone: Str, to: Str) {
   tab.point_at(to, 30.0, 30.0)
 }
 
+fn chosen(tab: BrowserTab) -> List<Text> { tab.texts(css(".bone[aria-pressed=true] .tag")) }
+
+fn highlighted(tab: BrowserTab) -> List<Text> { tab.texts(css(".is-target .placard strong")) }
+
 test "a bone that's dropped anywhere on another skeleton trades with its own kind" {
   tab = open_tab("/")
   carry(tab, "head CL", "tail WN")
@@ -89,7 +93,50 @@ test "the keyboard can swap, and the focus stays on the plinth" {
   expect words(tab) == ["DUB", "CROCK", "CLAWN"] and tab.is_focused("head CL")
 }
 
-fn chosen(tab: BrowserTab) -> List<Text> { tab.texts(css(".bone[aria-pressed=true] .tag")) }
+test "the keyboard chooses and swaps after a drag" {
+  tab = open_tab("/")
+  carry(tab, "head CL", "head D")
+  tab.pointer_up()
+  tab.press_in("middle O", "enter")
+  expect chosen(tab) == ["O"]
+  tab.press_in("middle A", "enter")
+  expect words(tab) == ["DUB", "CRACK", "CLOWN"] and chosen(tab) == []
+}
+
+test "Undo calls off a drag, and letting go then swaps nothing" {
+  tab = open_tab("/")
+  swap(tab, "middle O", "middle A")
+  carry(tab, "head CL", "head D")
+  expect highlighted(tab) == ["DOWN"] and tab.count(css(".is-carried")) == 1
+  tab.press("ctrl+z")
+  expect words(tab) == untouched and chosen(tab) == []
+  expect tab.count(css(".is-carried, .is-target")) == 0
+  tab.pointer_up()
+  expect words(tab) == untouched and chosen(tab) == []
+}
+
+test "a second finger's tap doesn't disturb the first one's drag" {
+  tab = open_touch_screen(390, 844)
+  tab.finger_down("head CL", 28.0, 43.0)
+  wait(300ms)
+  tab.finger_move("head D", 28.0, 43.0)
+  tab.finger_down("tail CK", 28.0, 43.0, finger: 2)
+  tab.finger_up(finger: 2)
+  expect highlighted(tab) == ["DAWN"] and words(tab) == untouched
+  tab.finger_up()
+  expect words(tab) == ["DUB", "CROCK", "CLAWN"] and chosen(tab) == []
+}
+
+test "a dragged bone is the one in hand, so the keyboard can swap it or put it down" {
+  (bone, after) = each(("head D", "DUB CROCK CLAWN"), ("head CL", "CLUB CROCK DAWN"))
+  tab = open_tab("/")
+  tab.click("tail B")
+  carry(tab, "head CL", "head CR")
+  expect chosen(tab) == ["CL"] and advice(tab) == "Choose another head to swap with CL."
+  tab.press_in(bone, "enter")
+  tab.pointer_up()
+  expect words(tab).join(" ") == after and chosen(tab) == []
+}
 
 fn hold(tab: BrowserTab, bone: Str, time: Duration) {
   tab.finger_down(bone, 28.0, 43.0)
@@ -277,8 +324,6 @@ fn turn_wheel(tab: BrowserTab, distance: F64) {
   tab.scroll_by(css(".is-carried"), 0.0, distance)
   wait(100ms)
 }
-
-fn highlighted(tab: BrowserTab) -> List<Text> { tab.texts(css(".is-target .placard strong")) }
 
 test "a bone that's dropped after a scroll goes to the skeleton that's now under it" {
   tab = carry_in_short_window("head CL", "head CR", 50.0, 100.0)

@@ -51,6 +51,16 @@ test "a notice that was dismissed comes back at the next press, and goes with th
   expect tab.texts(css(".report h2")) == ["A flawless restoration!"]
 }
 
+test "the notice's OK dismisses it, and the next press leaves one more" {
+  tab = circle_the_originals()
+  tab.click("Hint")
+  expect notices(tab) == 1
+  tab.click("OK")
+  expect notices(tab) == 0
+  tab.click("Hint")
+  expect notices(tab) == 1 and telegrams(tab) == []
+}
+
 test "the notice doesn't outlast a quick win" {
   tab = circle_the_originals()
   tab.click("Hint")

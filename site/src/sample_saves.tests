@@ -46,3 +46,9 @@ pub const impossible_swap = `{"entries": [{"collection": {"wing": "cabinet", "nu
 pub const damaged = `{"entries":[],"restored":[{"wing":"cabinet","number":501}],"creatures":[]}`
 
 pub const cut_short = `{"entries": 7`
+
+// Every room of the Cabinet is restored but the first.
+pub fn cabinet_all_but_done() -> Text {
+  rooms = List.filled_by(499, i => `{"wing":"cabinet","number":` + "{i + 2}" + `}`)
+  `{"entries":[],"restored":[` + rooms.join(",") + `],"creatures":[]}`
+}

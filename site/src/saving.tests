@@ -1,6 +1,9 @@
 // What the page keeps in the browser, and what it makes of a save that's old, damaged or shared.
 import test_tabs { BrowserTab, css, open_tab, role }
-import ./helpers { circled, crossed, explain, on_worksheet, open_with_save, open_worksheet, saved_text, solve_first_collection, swap, words, write_save }
+import ./helpers {
+  circled, crossed, explain, on_worksheet, open_with_save, open_worksheet, saved_text,
+  solve_first_collection, swap, words, write_save,
+}
 import ./reader { notes_on }
 import ./sample_saves
 
@@ -13,6 +16,20 @@ test "a reload keeps the swaps" {
   swap(tab, "middle O", "middle A")
   tab.reload()
   expect words(tab) == ["CLUB", "CRACK", "DOWN"]
+}
+
+test "a chosen bone outlasts a hint and a mark, and all three moves are saved in just this text" {
+  tab = open_tab("/")
+  tab.click("head CL")
+  tab.click("Hint")
+  on_worksheet(tab, ["Cross out DOCK"])
+  expect tab.attribute("head CL", "aria-pressed") == "true"
+  tab.click("head D")
+  expect words(tab) == ["DUB", "CROCK", "CLAWN"]
+  expect saved_text(tab)
+    == `{"entries":[{"collection":{"wing":"cabinet","number":1},"progress":{"swaps":[`
+      + `{"role":"head","from":0,"to":2}],"hints":[0],"marks":{"crossed":["dock"],"circled":[]},`
+      + `"steps":0}}],"restored":[],"creatures":[]}`
 }
 
 test "a later visit resumes the collection that was played last" {

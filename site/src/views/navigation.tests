@@ -1,6 +1,7 @@
 import test_tabs { css, open_tab }
-import ../helpers { advice, solve_first_collection, swap, words }
+import ../helpers { advice, open_with_save, solve_first_collection, swap, words }
 import ../reader
+import ../sample_saves
 
 with test_tabs
 
@@ -20,6 +21,17 @@ test "a win leads on to the next collection, and is counted once in its wing" {
   expect words(tab) == ["DUCK", "CRAB", "CLOWN"]
   tab.click("Try The Gallery")
   expect words(tab) == ["HOG", "MALL", "PIP", "GUM"]
+}
+
+test "a wing's last win has no next collection, and the wing's link leads to its first room" {
+  tab = open_with_save(sample_saves.cabinet_all_but_done())
+  solve_first_collection(tab)
+  expect tab.count(css(".report")) == 1 and not tab.is_visible("Next collection")
+  tab.click("Try The Gallery")
+  expect tab.address() == "/?wing=gallery&number=1"
+  expect tab.texts(css("nav a:first-child b")) == ["500 restored"]
+  tab.click(css("nav a:first-child"))
+  expect tab.address() == "/?wing=cabinet&number=1"
 }
 
 test "each wing has as many skeletons as its link says" {

@@ -1,5 +1,7 @@
 import test_tabs { BrowserTab, css, open_tab }
-import ../helpers { circled, counts_left, crossed, explain, open_worksheet, reason, saved_text, swap, words }
+import ../helpers {
+  circled, counts_left, crossed, explain, open_worksheet, reason, saved_text, swap, words,
+}
 import ../reader
 
 with test_tabs
@@ -79,6 +81,26 @@ test "a telegram is quoted first, and neither Undo, Start over nor Clear marks f
   tab.click("Close")
   helpers.solve_first_collection(tab)
   expect report(tab)[1].starts_with("With 2 hints, it took you 3 swaps.")
+}
+
+test "the newest telegram is on top and is quoted first, and its reason outlasts closing the catalog" {
+  tab = open_tab("/")
+  notes = tab.texts(css(".note p"))
+  tab.click("Hint")
+  tab.click("Hint")
+  newer = "The middle U and the tail CK were found together."
+  older = "The head D and the middle U were found together."
+  expect notes.size == 3 and tab.texts(css(".note p")) == [newer, older] + notes
+
+  tab.click("Catalog")
+  quoted = "Crossed out CLACK, CLOCK, CLUB, CRACK, CROCK, DOCK and DUB, because a telegram says, "
+    + "“{newer}”"
+  expect explain(tab, 1) == [quoted] and crossed(tab) == "CLACK CLOCK CLUB CRACK CROCK DOCK DUB"
+  tab.click("Close")
+  tab.click("Catalog")
+  expect reason(tab) == quoted
+  expect explain(tab, 1)
+    == ["Crossed out CLUCK, DAB, DAWN and DOWN, because a telegram says, “{older}”"]
 }
 
 test "a head and a tail with the same letters are different bones, and a note can be a need" {
