@@ -21,7 +21,7 @@ pub live collection = collection_in_address() else @resumed
 live puzzle = @collection.dig()
 live progress = @journal.progress_in(@collection)
 pub live game = Game(@puzzle, @progress)
-pub live sheet = Worksheet(@puzzle.start, @progress.marks)
+pub live worksheet = Worksheet(@puzzle.start, @progress.marks)
 pub live help_count = @game.hints.size + @progress.steps
 pub live can_undo = @game.swap_count > 0 and not @game.is_solved()
 
@@ -82,7 +82,7 @@ pub fn start_over() { save(Progress { ..@progress, swaps: [] }) }
 pub fn play_again() { save(Progress {}) }
 
 pub fn ask_for_hint() {
-  if @game.next_hint(@sheet.words_with(:circle)) is some(position) {
+  if @game.next_hint(@worksheet.words_with(:circle)) is some(position) {
     save(Progress { ..@progress, hints: @progress.hints + [position] })
   } else if @can_ask_for_hint {
     say_no_hint_was_spent()
@@ -107,7 +107,7 @@ task withdraw_notice {
 // With none, this clears the word's mark.
 pub fn put_mark(word: Mount, mark: Mark?) {
   if @game.is_solved() { return }
-  var after = copy @sheet
+  var after = copy @worksheet
   after.put(word, mark)
   save(Progress { ..@progress, marks: after.saved() })
 }
@@ -118,7 +118,7 @@ pub fn clear_marks() {
 
 pub fn explain_a_step() {
   if @game.is_solved() { return }
-  var marked = copy @sheet, after = copy @progress
+  var marked = copy @worksheet, after = copy @progress
   step = steps.take_step(edit marked, @game)
   if step.changes_a_mark() {
     after.marks = marked.saved()

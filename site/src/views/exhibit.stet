@@ -25,7 +25,7 @@ pub view Exhibit(creature: Creature, plinth: Int) {
     <Placard
       creature={creature}
       is_restored={@is_solved}
-      mark={curator.sheet.mark_on(creature.mount)}
+      mark={curator.worksheet.mark_on(creature.mount)}
     />
   </li>
 }

@@ -1,8 +1,8 @@
-// A dialog that looks like a sheet from the museum's archive.
+// A dialog that looks like a page from the museum's archive.
 import icons { Icon }
 import widgets/dialog
 
-// A `full` sheet fills the window, and leaves the scrolling to what's in it.
+// A `full` folio fills the window, and leaves the scrolling to what's in it.
 pub type Extent = narrow | wide | full
 
 pub view Folio(title: Str, on.close, children: view(), extent: Extent = :narrow) {

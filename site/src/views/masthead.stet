@@ -5,10 +5,10 @@ import ./guide { Guide }
 import ./menagerie { Menagerie }
 import ./navigation { Wings }
 
-type Sheet = menagerie | guide
+type Dialog = menagerie | guide
 
 pub view Masthead() {
-  var open: Sheet? = none
+  var open: Dialog? = none
   live found = curator.journal.creatures.size
 
   <header>

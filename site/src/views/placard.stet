@@ -26,7 +26,7 @@ pub view Placard(creature: Creature, is_restored: Bool, mark: Mark?) {
   </div>
 }
 
-pub fn description(mount: Mount) -> Text {
+fn description(mount: Mount) -> Text {
   if not mount.is_word() { return "not in the catalog" }
   if mount.traits().is_empty() { return "a word" }
   mount.traits().map(kind => kind.label).join(" · ")

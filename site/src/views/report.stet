@@ -3,10 +3,10 @@ import icons { Icon }
 import ../curator
 import ../rules/dig { Wing }
 import ../rules/par
-import ./word_list { WordList }
+import ./worksheet { Worksheet }
 
 pub view Report() {
-  var is_catalog_open = false
+  var is_worksheet_open = false
   live game = curator.game
   live fewest = par.fewest_swaps(@game.puzzle.start, @game.puzzle.originals)
   here = curator.collection
@@ -33,10 +33,10 @@ pub view Report() {
         <a class="button" href={curator.link_to(next)}>"Try {wing.title}"</a>
       }
       <button on.click={curator.play_again()}>"Play again"</button>
-      <button on.click={@is_catalog_open = true}>"Catalog"</button>
+      <button on.click={@is_worksheet_open = true}>"Catalog"</button>
     </div>
   </section>
-  if @is_catalog_open { <WordList on.close={@is_catalog_open = false}/> }
+  if @is_worksheet_open { <Worksheet on.close={@is_worksheet_open = false}/> }
 }
 
 fn summary(swaps: Int, hints: Int, fewest: Int) -> Text {

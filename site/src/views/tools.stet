@@ -1,10 +1,10 @@
-// The buttons under the notebook.
+// The buttons above the notebook.
 import icons { Icon }
 import ../curator
-import ./word_list { WordList }
+import ./worksheet { Worksheet }
 
 pub view Tools() {
-  var is_catalog_open = false
+  var is_worksheet_open = false
 
   <div class="tools" role="group" aria-label="Tools">
     <button disabled={not curator.can_undo} on.click={curator.undo()}>
@@ -19,10 +19,10 @@ pub view Tools() {
       <Icon name={icons.lightbulb}/>
       "Hint"
     </button>
-    <button on.click={@is_catalog_open = true}>
+    <button on.click={@is_worksheet_open = true}>
       <Icon name={icons.book_open}/>
       "Catalog"
     </button>
   </div>
-  if @is_catalog_open { <WordList on.close={@is_catalog_open = false}/> }
+  if @is_worksheet_open { <Worksheet on.close={@is_worksheet_open = false}/> }
 }

@@ -1,4 +1,5 @@
-// The catalog's entries for this collection, as a worksheet on which to mark them.
+// The worksheet, on which the catalog's words for this collection are marked. The page calls it the
+// catalog, but in the code that's only the dictionary, rules/catalog.stet.
 import icons { Icon }
 import ../curator
 import ../rules/bones { Chunk, Mount, Role }
@@ -7,7 +8,7 @@ import ./folio { Folio }
 import ./notebook { Notebook }
 import ./reason { Reason }
 
-pub view WordList(on.close) {
+pub view Worksheet(on.close) {
   // The order is alphabetical, since the order of the originals would give them away.
   live heads = curator.game.puzzle.start.map(mount => mount.head).sorted()
 
@@ -59,12 +60,12 @@ view Actions() {
 }
 
 view Column(head: Chunk) {
-  live words = curator.sheet.words.filter(word => word.head == head)
+  live words = curator.worksheet.words.filter(word => word.head == head)
 
   <section>
     <header>
       <h3><span class="tag head">{head.upper_ascii()}</span></h3>
-      <span class="left">"{@words.count(word => curator.sheet.is_left(word))} left"</span>
+      <span class="left">"{@words.count(word => curator.worksheet.is_left(word))} left"</span>
     </header>
     <ul>
       for word in @words key word {
@@ -75,8 +76,8 @@ view Column(head: Chunk) {
 }
 
 view Word(word: Mount) {
-  live mark = curator.sheet.mark_on(word)
-  live is_dimmed = curator.sheet.is_dimmed(word)
+  live mark = curator.worksheet.mark_on(word)
+  live is_dimmed = curator.worksheet.is_dimmed(word)
 
   <li
     class="word"
@@ -104,7 +105,7 @@ view Word(word: Mount) {
 // Pressing it again clears the mark. A player who scrolls the next word under their finger means
 // that quick press too.
 view Toggle(word: Mount, mark: Mark, verb: Str, children: view(), is_barred: Bool = false) {
-  live is_on = curator.sheet.mark_on(word) == mark
+  live is_on = curator.worksheet.mark_on(word) == mark
 
   <button
     class="plain"

@@ -1,5 +1,8 @@
 import test_tabs { css, open_tab }
-import ../helpers { circled, counts_left, crossed, on_worksheet, open_worksheet, solve_first_collection, swap, words, words_that_are }
+import ../helpers {
+  circled, counts_left, crossed, on_worksheet, open_worksheet, solve_first_collection, swap, words,
+  words_that_are,
+}
 import ../reader { labels_of, mounts_on, open_collection }
 import ../rules/dig { Collection, Wing }
 import ../rules/model
