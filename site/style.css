@@ -52,23 +52,6 @@ body { background: var(--night) }
 
 .tools button:enabled:hover, .report .row > :hover { background: #2b5247 }
 
-/* A bone's label has the same color on a skeleton, in a note and in the instructions. */
-.tag {
-  display: inline-block;
-  min-width: 1.6em;
-  padding: 0 0.35em;
-  border-radius: 0.2em;
-  font-weight: 700;
-  letter-spacing: 0.04em;
-  line-height: 1.35;
-  text-align: center;
-  color: #2a1d10;
-}
-
-.tag.head { background: #f5c55c; border-radius: 0.7em 0.2em 0.2em 0.7em }
-.tag.middle { background: #a5d8cb }
-.tag.tail { background: #f3ab9b; border-radius: 0.2em 0.7em 0.7em 0.2em }
-
 @media (max-width: 52rem) {
   .museum > main { grid-template: auto 1fr / minmax(0, 1fr); gap: 0.75rem; padding: 0.4rem 0.6rem 1rem }
 }

@@ -1,7 +1,9 @@
 // Which telegram a press of Hint sends. rules/ checks that against a model in every room, and
 // hint_notice.tests has the presses that send none.
 import test_tabs { css, open_tab }
-import ./helpers { circled, crossed, explain, on_worksheet, solve_first_collection, swap, telegrams, verdicts, words }
+import ./helpers {
+  circled, crossed, explain, on_worksheet, solve_first_collection, swap, telegrams, verdicts, words,
+}
 import ./reader
 
 with test_tabs

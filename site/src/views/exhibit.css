@@ -39,7 +39,7 @@
 
 .bone :global(svg) { transition: translate 0.15s, filter 0.15s }
 
-.bone .tag {
+.bone :global(.tag) {
   position: absolute;
   left: 50%;
   bottom: 0;
@@ -49,7 +49,7 @@
 }
 
 @container (max-width: 9rem) {
-  .bone .tag { padding-inline: 0.2em; font-size: 0.85rem; letter-spacing: -0.02em }
+  .bone :global(.tag) { padding-inline: 0.2em; font-size: 0.85rem; letter-spacing: -0.02em }
 }
 
 /* A piece that's on the move passes in front of the other exhibits. One that's gliding takes no
@@ -78,7 +78,7 @@
 .bone.is-offered { --bone: var(--glow) }
 
 .bone:is([aria-pressed="true"], :has(.is-carried)):enabled { --bone: #fff; z-index: 3 }
-.bone[aria-pressed="true"] .tag { outline: 3px solid white }
+.bone[aria-pressed="true"] :global(.tag) { outline: 3px solid white }
 
 .bone:is([aria-pressed="true"], :has(.is-carried)):enabled :global(svg) {
   translate: 0 -6%;
@@ -89,7 +89,7 @@
 .is-solved { --delay: calc(0.45s + var(--place) * 0.22s) }
 .is-solved .bone { cursor: default; opacity: 1 }
 .is-solved .bone :global(svg) { animation: fade 0.4s calc(var(--delay) + 0.6s) forwards }
-.is-solved .bone .tag { z-index: 1 }
+.is-solved .bone :global(.tag) { z-index: 1 }
 .is-solved .skeleton-row::before { animation: brighten 1s var(--delay) forwards }
 
 .revived { position: absolute; inset: auto 4% 0; animation: flesh-out 0.9s var(--delay) backwards }

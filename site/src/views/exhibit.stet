@@ -5,6 +5,7 @@ import ../rules/bones { Role }
 import ../rules/creature { Creature }
 import ./drawing { Beast, Fossil }
 import ./placard { Placard }
+import ./tag { Tag }
 
 pub view Exhibit(creature: Creature, plinth: Int) {
   live is_solved = curator.game.is_solved()
@@ -57,7 +58,7 @@ view BoneButton(creature: Creature, role: Role, plinth: Int) {
       style.--y="{@offset?.y else 0.0}px"
     >
       <Fossil creature={creature} role={role}/>
-      <span class="tag {role.name}">{@bone.letters.upper_ascii()}</span>
+      <Tag bone={@bone}/>
     </span>
   </button>
 }

@@ -2,5 +2,4 @@ figure { display: grid; gap: 0.4rem; margin-inline: 0; padding: 0.8rem; backgrou
 figcaption { margin: 0; font-size: 1rem; font-style: italic; text-align: center; color: inherit }
 .words { display: flex; justify-content: center; gap: 1.5rem; font-size: 1.25rem }
 .word { display: flex; gap: 2px }
-.tag { box-shadow: 0 0 0 1px #33261a55 }
 ul { display: grid; gap: 0.3rem }

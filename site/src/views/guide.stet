@@ -3,6 +3,7 @@ import widgets/shortcuts
 import ../keys
 import ../rules/bones { Mount, Role }
 import ./folio { Folio }
+import ./tag { Tag }
 
 const goat = Mount { head: "g", middle: "oa", tail: "t" }
 const bear = Mount { head: "b", middle: "ea", tail: "r" }
@@ -54,7 +55,7 @@ pub view Guide(on.close) {
 view Word(mount: Mount) {
   <span class="word">
     for role in Role.all {
-      <b class="tag {role.name}">{mount.letters(role).upper_ascii()}</b>
+      <Tag bone={mount.bone(role)}/>
     }
   </span>
 }

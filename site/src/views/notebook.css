@@ -28,7 +28,6 @@ h2 { margin: 0 0 0.3rem; font-size: 1.5rem; font-style: italic }
 .note p { grid-column: 1; align-self: center; margin: 0; font-size: 1.02rem; line-height: 1.45 }
 .note em { font-style: normal; font-weight: 700 }
 .mention { white-space: nowrap }
-.mention .tag { box-shadow: 0 0 0 1px #33261a55 }
 
 .verdict {
   display: grid;

@@ -3,6 +3,7 @@ import icons { Icon }
 import ../curator
 import ../rules/bones { Bone }
 import ../rules/notes { Note }
+import ./tag { Tag }
 
 const places: List<Text> = [
   "the north trench",
@@ -68,9 +69,7 @@ pub view Wording(note: Note) {
 }
 
 pub view Mention(bone: Bone) {
-  <span class="mention">
-    "{bone.role.name} " <b class="tag {bone.role.name}">{bone.letters.upper_ascii()}</b>
-  </span>
+  <span class="mention">"{bone.role.name} " <Tag bone={bone}/></span>
 }
 
 // This is only decoration, and says nothing about the answer.

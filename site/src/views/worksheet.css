@@ -50,7 +50,6 @@ header {
 }
 
 h3 { margin: 0; font-size: 1.15rem }
-.tag { box-shadow: 0 0 0 1px #33261a55 }
 ul { margin: 0; padding: 0; list-style: none }
 
 .word {
@@ -73,15 +72,15 @@ small { padding-left: 0.35rem; line-height: 1.15; font-style: italic; color: var
   font-size: 0.87rem;
 }
 
-.chunks .tag { min-width: 1.2em; padding-inline: 0.2em; letter-spacing: 0 }
+.chunks :global(.tag) { min-width: 1.2em; padding-inline: 0.2em; letter-spacing: 0 }
 
 /* Each state has a shape of its own: a ring, a line through the word, or dashes around its chunks.
    None changes the word's size, so a mark never moves the rows. A line is only there when it's
    meant to show, since forced colors would paint a transparent one. */
 .is-circled .chunks::before { content: ""; position: absolute; inset: 0; border: 2px solid var(--ink); border-radius: 1rem }
 .is-crossed .chunks::after { content: ""; position: absolute; inset: 50% 2px auto; border-top: 2px solid var(--ink); rotate: -5deg }
-.is-crossed .tag, .is-dimmed .tag { color: var(--pencil); background: none }
-.is-dimmed .tag { box-shadow: none; outline: 1px dashed; outline-offset: -1px }
+.is-crossed :global(.tag), .is-dimmed :global(.tag) { color: var(--pencil); background: none }
+.is-dimmed :global(.tag) { box-shadow: none; outline: 1px dashed; outline-offset: -1px }
 
 .marks { display: flex; order: -1 }
 

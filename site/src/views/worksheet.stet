@@ -2,11 +2,12 @@
 // catalog, but in the code that's only the dictionary, rules/catalog.stet.
 import icons { Icon }
 import ../curator
-import ../rules/bones { Chunk, Mount, Role }
+import ../rules/bones { Bone, Chunk, Mount, Role }
 import ../rules/worksheet { Mark }
 import ./folio { Folio }
 import ./notebook { Notebook }
 import ./reason { Reason }
+import ./tag { Tag }
 
 pub view Worksheet(on.close) {
   // The order is alphabetical, since the order of the originals would give them away.
@@ -64,7 +65,7 @@ view Column(head: Chunk) {
 
   <section>
     <header>
-      <h3><span class="tag head">{head.upper_ascii()}</span></h3>
+      <h3><Tag bone={Bone { role: :head, letters: head }}/></h3>
       <span class="left">"{@words.count(word => curator.worksheet.is_left(word))} left"</span>
     </header>
     <ul>
@@ -88,7 +89,7 @@ view Word(word: Mount) {
     <strong class="sr-only">{word.spelling().upper_ascii()}</strong>
     <span class="chunks">
       for role in Role.all {
-        <b class="tag {role.name}">{word.letters(role).upper_ascii()}</b>
+        <Tag bone={word.bone(role)}/>
       }
     </span>
     <small>{word.traits().map(kind => kind.label).join(", ")}</small>
