@@ -22,7 +22,7 @@ live puzzle = @collection.dig()
 live progress = @journal.progress_in(@collection)
 pub live game = Game(@puzzle, @progress)
 pub live worksheet = Worksheet(@puzzle.start, @progress.marks)
-pub live help_count = @game.hints.size + @progress.steps
+pub live help_count = @game.telegrams.size + @progress.steps
 pub live can_undo = @game.swap_count > 0 and not @game.is_solved()
 
 // This leaves out the circles, or the button would show whether they're right as they were made.

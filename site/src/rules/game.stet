@@ -7,8 +7,8 @@ import ./notes { Note, fits }
 import ./puzzle { Puzzle }
 import ./worksheet { Marks }
 
-// What the player has done in one collection. A hint is a position in the puzzle's `joints`, and
-// `steps` counts the explained steps that changed a mark.
+// What the player has done in one collection. Each of the `hints` is a position in the puzzle's
+// `joints`, which a Game turns into a telegram. `steps` counts the steps that changed a mark.
 pub data Progress {
   swaps: List<Swap> = [],
   hints: List<Size> = [],
@@ -22,13 +22,13 @@ pub type Game {
   pub readonly puzzle: Puzzle,
   pub readonly mounts: List<Mount>,
   pub readonly swap_count: Int,
-  pub readonly hints: List<Note>,
+  pub readonly telegrams: List<Note>,  // In the order that they were sent.
 }
   // Every chunk is used exactly once, and keeps its role.
   claim is_regrouping(@mounts, @puzzle.originals)
   // Whatever has been swapped, no placard reads as a word on the rude list.
   claim every mount in @mounts { not manners.is_rude(mount) }
-  claim every hint in @hints { hint.is_true_of(@puzzle.originals) }
+  claim every telegram in @telegrams { telegram.is_true_of(@puzzle.originals) }
 
 // Replays the swaps, apart from any that are impossible or come after the puzzle was solved.
 pub fn Game.new(take puzzle: Puzzle, progress: Progress) -> Game {
@@ -36,13 +36,13 @@ pub fn Game.new(take puzzle: Puzzle, progress: Progress) -> Game {
   claim if progress.swaps.is_empty() { not result.is_solved() }
   claim result.mounts == mounts_after(progress.swaps, puzzle)
   claim result.swap_count == swaps_made(progress.swaps, puzzle)
-  claim result.hints
+  claim result.telegrams
     == progress.hints.filter_map(position => joints(puzzle.originals).get(position))
 
   proof manners.no_skeleton_is_rude(puzzle.start, puzzle.originals)
   offered = joints(puzzle.originals)
-  hints = progress.hints.filter_map(position => offered.get(position))
-  var game = Game { mounts: puzzle.start, puzzle, swap_count: 0, hints }
+  telegrams = progress.hints.filter_map(position => offered.get(position))
+  var game = Game { mounts: puzzle.start, puzzle, swap_count: 0, telegrams }
   for done, swap in progress.swaps {
     // So far, the game is what the earlier swaps make of the start.
     invariant game.mounts == mounts_after(progress.swaps[..done], game.puzzle)
@@ -109,7 +109,7 @@ spec fn is_allowed(swap: Swap, mounts: [Mount], puzzle: Puzzle) -> Bool {
 }
 
 fn Game.make(edit self, swap: Swap) {
-  claim @puzzle == old @puzzle and @hints == old @hints
+  claim @puzzle == old @puzzle and @telegrams == old @telegrams
   claim if is_allowed(swap, old @mounts, @puzzle) {
     @mounts == swapped(old @mounts, swap) and @swap_count == old @swap_count + 1
   } else {
@@ -129,6 +129,17 @@ pub fn Game.is_solved(self) -> Bool {
   fits(@mounts, @puzzle.notes)
 }
 
+// All that the player has been told, from the top. That's the telegrams, with the newest first, and
+// then the field notes.
+pub fn Game.notebook(self) -> List<Note> {
+  // The claims on hints and steps speak of the notebook, so they rely on its having nothing else.
+  claim result == @telegrams.reversed() + @puzzle.notes
+
+  var notebook = @telegrams.reversed()
+  notebook.extend(@puzzle.notes)
+  notebook
+}
+
 // The first joint that's wrong on the plinths, that no note or hint has already given, and that
 // isn't in a circled word. A circled one is only given to a player who'd otherwise be stuck.
 pub fn Game.next_hint(self, circled: [Mount]) -> Size? {
@@ -136,12 +147,12 @@ pub fn Game.next_hint(self, circled: [Mount]) -> Size? {
   claim if result is some(position) {
     joints(@puzzle.originals).get(position) is some(hint)
       and not hint.is_true_of(@mounts)
-      and not (@hints + @puzzle.notes).has(hint)
+      and not @notebook().has(hint)
   }
 
   // Nobody is left stuck. If the hints have run out, a joint in the notebook is still to be mended.
   claim if result is none and not @is_solved() {
-    (@hints + @puzzle.notes).any(note => note is :together(_, _) and not note.is_true_of(@mounts))
+    @notebook().any(note => note is :together(_, _) and not note.is_true_of(@mounts))
   }
 
   // It's the first that's wanted and isn't circled, which with no circles is the first that's
@@ -157,9 +168,7 @@ pub fn Game.next_hint(self, circled: [Mount]) -> Size? {
   claim if result is some(position) and pairs.get(position) is some(hint) and is_in(hint, circled) {
     result == first_wanted
       and pairs.all(pair => not is_wanted(pair, self) or is_in(pair, circled))
-      and (@hints + @puzzle.notes).all(
-        note => note is not :together(_, _) or note.is_true_of(@mounts)
-      )
+      and @notebook().all(note => note is not :together(_, _) or note.is_true_of(@mounts))
   }
 
   proof joints_settle_it(@mounts, @puzzle.originals)
@@ -170,16 +179,16 @@ pub fn Game.next_hint(self, circled: [Mount]) -> Size? {
 }
 
 fn Game.is_news(self, joint: Note) -> Bool {
-  not (joint.is_true_of(@mounts) or @hints.has(joint) or @puzzle.notes.has(joint))
+  not (joint.is_true_of(@mounts) or @telegrams.has(joint) or @puzzle.notes.has(joint))
 }
 
 fn Game.has_a_joint_to_mend(self) -> Bool {
-  (@hints + @puzzle.notes).any(note => note is :together(_, _) and not note.is_true_of(@mounts))
+  @notebook().any(note => note is :together(_, _) and not note.is_true_of(@mounts))
 }
 
 // The two bones are on different plinths, and nothing in the notebook joins them.
 spec fn is_wanted(pair: Note, game: Game) -> Bool {
-  not is_in(pair, game.mounts) and not (game.hints + game.puzzle.notes).has(pair)
+  not is_in(pair, game.mounts) and not game.notebook().has(pair)
 }
 
 // One of these words has both bones.

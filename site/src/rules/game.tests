@@ -48,7 +48,7 @@ fn Game.words_in_order(self) -> List<Text> { @mounts.map(mount => mount.spelling
 
 // The first two bones that a telegram or a note joins, and that are apart on the plinths.
 fn broken_pair(game: Game) -> (Bone, Bone)? {
-  for note in game.hints + game.puzzle.notes {
+  for note in game.notebook() {
     if note is :together(first, second) and not note.is_true_of(game.mounts) {
       return (first, second)
     }
@@ -68,9 +68,9 @@ test "following the hints, one at a time, solves any collection" {
   found = dig.Collection { wing: each(dig.Wing.cabinet, :rotunda, :vaults), number: 7 }.dig()
   var progress = Progress {}
   while Game(found, progress).next_hint([]) is some(position) { progress.hints.push(position) }
-  hints = Game(found, progress).hints
-  expect hints.size > 0 and hints.all(hint => not hint.is_true_of(found.start))
-  expect Set.of(progress.hints).size == hints.size
+  telegrams = Game(found, progress).telegrams
+  expect telegrams.size > 0 and telegrams.all(it => not it.is_true_of(found.start))
+  expect Set.of(progress.hints).size == telegrams.size
 
   // Mending one joint may break another, which then gets a hint of its own.
   for _ in 0..100 {
@@ -110,7 +110,8 @@ fn follow_hints(found: Puzzle, circles: Circles, edit rng: random.Rng) {
     game = Game(found, progress)
     hint = game.next_hint(paper.circled)
     if hint is some(position) { progress.hints.push(position) }
-    expect Game(found, progress).hints[game.hints.size..].first() == paper.take_hint(game.mounts)
+    expect Game(found, progress).telegrams[game.telegrams.size..].first()
+      == paper.take_hint(game.mounts)
     if game.is_solved() { return }
     if hint is not none { continue }
 
@@ -127,6 +128,12 @@ fn follow_hints(found: Puzzle, circles: Circles, edit rng: random.Rng) {
 }
 
 test "a saved hint that doesn't exist is skipped" {
-  expect Game(goat_and_bear([]).puzzle, Progress { hints: [4, 0] }).hints
+  expect Game(goat_and_bear([]).puzzle, Progress { hints: [4, 0] }).telegrams
     == [:together(head("g"), helpers.middle("oa"))]
+}
+
+test "the notebook has the newest telegram on top, and the field notes last" {
+  game = Game(goat_and_bear([]).puzzle, Progress { hints: [2, 0] })
+  newest = Note.together(head("g"), helpers.middle("oa"))
+  expect game.notebook() == [newest, :together(head("b"), helpers.middle("ea"))] + game.puzzle.notes
 }

@@ -36,8 +36,7 @@ pub fn take_step(edit sheet: Worksheet, game: Game) -> Step {
   }
 
   // Any other step depends on nothing but the worksheet and the notebook.
-  claim result is :mistake(_, _)
-    or result == deduce(old sheet, game.hints.reversed() + game.puzzle.notes)
+  claim result is :mistake(_, _) or result == deduce(old sheet, game.notebook())
 
   // If it says that every word is circled, then every original is.
   claim if result is :all_circled {
@@ -49,8 +48,7 @@ pub fn take_step(edit sheet: Worksheet, game: Game) -> Step {
   claim result.changes_a_mark()
     == any word: Mount { sheet.mark_on(word) != old sheet.mark_on(word) }
 
-  // The newest telegram is the topmost.
-  notebook = game.hints.reversed() + game.puzzle.notes
+  notebook = game.notebook()
   prove fits(game.puzzle.originals, notebook)
     and is_regrouping(game.puzzle.originals, sheet.skeletons)
   step = first_mistake(sheet, game.puzzle.originals) else deduce(sheet, notebook)

@@ -48,7 +48,7 @@ test "the steps are the model's among telegrams and a player's own marks, right 
     for turn in 0..30 {
       if rng.below(6) == 0 and Game(found, progress).next_hint([]) is some(position) {
         progress.hints.push(position)
-        paper.notebook.insert(0, Game(found, progress).hints[progress.hints.size - 1])
+        paper.notebook.insert(0, Game(found, progress).telegrams[progress.hints.size - 1])
       }
 
       for _ in 0..(if turn % 10 == 0 { rng.below(6) } else { 0 }) {

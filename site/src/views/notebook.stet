@@ -1,4 +1,4 @@
-// The old field notes, each marked with whether the exhibits agree with it now.
+// The telegrams and the field notes, each marked with whether the exhibits agree with it now.
 import icons { Icon }
 import ../curator
 import ../rules/bones { Bone }
@@ -16,6 +16,9 @@ const places: List<Text> = [
 ]
 
 pub view Notebook(is_compact: Bool = false) {
+  live entries = curator.game.notebook()
+  live telegram_count = curator.game.telegrams.size
+
   <section class="notebook light" class.is-compact={is_compact} aria-label="Field notes">
     <h2>"Field notes"</h2>
     <ol
@@ -24,21 +27,22 @@ pub view Notebook(is_compact: Bool = false) {
       aria-live="polite"
       aria-relevant="additions"
     >
-      // The newest hint is on top, next to the button that asked for it.
-      for i, hint in reverse curator.game.hints key i {
-        <Entry note={hint} dateline="Telegram from the dig" is_hint/>
-      }
-      for i, note in curator.game.puzzle.notes key i {
-        <Entry note={note} dateline={dateline(curator.collection.number, i)}/>
+      // A telegram arrives on top, so a row is known by how far it is from the bottom.
+      for row, note in @entries key @entries.size - row {
+        if row < @telegram_count {
+          <Entry note={note} dateline="Telegram from the dig" is_telegram/>
+        } else {
+          <Entry note={note} dateline={dateline(curator.collection.number, row - @telegram_count)}/>
+        }
       }
     </ol>
   </section>
 }
 
-view Entry(note: Note, dateline: Str, is_hint: Bool = false) {
+view Entry(note: Note, dateline: Str, is_telegram: Bool = false) {
   live agrees = note.is_true_of(curator.game.mounts)
 
-  <li class="note" class.agrees={@agrees} class.telegram={is_hint}>
+  <li class="note" class.agrees={@agrees} class.telegram={is_telegram}>
     <small>{dateline}</small>
     <p><Wording note={note}/></p>
     <span class="verdict" role="img" aria-label={if @agrees { "Agrees" } else { "Disagrees" }}>

@@ -14,7 +14,7 @@ pub view Reason(step: Step) {
         "Cleared the circle on " <Words words={[word]}/> ". That mark was a mistake."
       }
       :ruled_out(words, note) => {
-        source = if curator.game.hints.has(note) { "telegram" } else { "note" }
+        source = if curator.game.telegrams.has(note) { "telegram" } else { "note" }
         "Crossed out "
         <Words words={words}/>
         ", because a {source} says, “"
