@@ -6,6 +6,7 @@ import ./rules/bones { Mount, Swap }
 import ./rules/creature
 import ./rules/dig { Collection, Number, Wing }
 import ./rules/game { Game, Progress }
+import ./rules/hints
 import ./rules/journal { Journal }
 import ./rules/steps
 import ./rules/worksheet { Mark, Marks, Worksheet }
@@ -26,7 +27,7 @@ pub live help_count = @game.telegrams.size + @progress.steps
 pub live can_undo = @game.swap_count > 0 and not @game.is_solved()
 
 // This leaves out the circles, or the button would show whether they're right as they were made.
-pub live can_ask_for_hint = @game.next_hint([]) is not none
+pub live can_ask_for_hint = hints.next_hint(@game, []) is not none
 
 live cast = creature.cast(@puzzle.start, @collection.number * Wing.all.size + Int(@collection.wing))
 pub live creatures = creatures_in(@game)
@@ -82,7 +83,7 @@ pub fn start_over() { save(Progress { ..@progress, swaps: [] }) }
 pub fn play_again() { save(Progress {}) }
 
 pub fn ask_for_hint() {
-  if @game.next_hint(@worksheet.words_with(:circle)) is some(position) {
+  if hints.next_hint(@game, @worksheet.words_with(:circle)) is some(position) {
     save(Progress { ..@progress, hints: @progress.hints + [position] })
   } else if @can_ask_for_hint {
     say_no_hint_was_spent()

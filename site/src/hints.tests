@@ -1,5 +1,5 @@
-// Which telegram a press of Hint sends. rules/ checks that against a model in every room, and
-// hint_notice.tests has the presses that send none.
+// Which telegram a press of Hint sends. rules/hints.tests checks that against a model in every
+// room, and hint_notice.tests has the presses that send none.
 import test_tabs { css, open_tab }
 import ./helpers {
   circled, crossed, explain, on_worksheet, solve_first_collection, swap, telegrams, verdicts, words,
@@ -25,7 +25,7 @@ test "the hints run out without repeating themselves or the notes" {
   tab = open_tab("/")
   while tab.is_enabled("Hint") { tab.click("Hint") }
 
-  // All six joints start out wrong, and the first field note already joins CR to A.
+  // All six pairs start out wrong, and the first field note already joins CR to A.
   expect tab.count(css(".telegram")) == 5
   expect Set.of(tab.texts(css(".note p"))).size == 8
 }

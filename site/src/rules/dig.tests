@@ -83,7 +83,7 @@ test "a collection is the same each time, and differs from the next" {
 }
 
 // All that a link or a saved game relies on. Saved swaps count plinths in the start, and saved
-// hints count joints in the originals, so the order of both matters.
+// hints count pairs in the originals, so the order of both matters.
 fn skeletons_of(found: Puzzle) -> Text { "{row(found.start)} / {row(found.originals)}" }
 
 fn written_out(found: Puzzle) -> Text {

@@ -2,13 +2,14 @@
 // from those, so nothing that's been saved can lose a bone or invent one.
 import json { Json }
 import ./bones { Mount, Swap, is_regrouping, is_same_grouping, swapped }
+import ./hints { pairs_of }
 import ./manners
 import ./notes { Note, fits }
 import ./puzzle { Puzzle }
 import ./worksheet { Marks }
 
-// What the player has done in one collection. Each of the `hints` is a position in the puzzle's
-// `joints`, which a Game turns into a telegram. `steps` counts the steps that changed a mark.
+// What the player has done in one collection. Each of the `hints` is a position in `pairs_of` the
+// originals, which a Game turns into a telegram. `steps` counts the steps that changed a mark.
 pub data Progress {
   swaps: List<Swap> = [],
   hints: List<Size> = [],
@@ -37,10 +38,10 @@ pub fn Game.new(take puzzle: Puzzle, progress: Progress) -> Game {
   claim result.mounts == mounts_after(progress.swaps, puzzle)
   claim result.swap_count == swaps_made(progress.swaps, puzzle)
   claim result.telegrams
-    == progress.hints.filter_map(position => joints(puzzle.originals).get(position))
+    == progress.hints.filter_map(position => pairs_of(puzzle.originals).get(position))
 
   proof manners.no_skeleton_is_rude(puzzle.start, puzzle.originals)
-  offered = joints(puzzle.originals)
+  offered = pairs_of(puzzle.originals)
   telegrams = progress.hints.filter_map(position => offered.get(position))
   var game = Game { mounts: puzzle.start, puzzle, swap_count: 0, telegrams }
   for done, swap in progress.swaps {
@@ -138,97 +139,6 @@ pub fn Game.notebook(self) -> List<Note> {
   var notebook = @telegrams.reversed()
   notebook.extend(@puzzle.notes)
   notebook
-}
-
-// The first joint that's wrong on the plinths, that no note or hint has already given, and that
-// isn't in a circled word. A circled one is only given to a player who'd otherwise be stuck.
-pub fn Game.next_hint(self, circled: [Mount]) -> Size? {
-  // A hint always tells the player something that they need, and haven't been told.
-  claim if result is some(position) {
-    joints(@puzzle.originals).get(position) is some(hint)
-      and not hint.is_true_of(@mounts)
-      and not @notebook().has(hint)
-  }
-
-  // Nobody is left stuck. If the hints have run out, a joint in the notebook is still to be mended.
-  claim if result is none and not @is_solved() {
-    @notebook().any(note => note is :together(_, _) and not note.is_true_of(@mounts))
-  }
-
-  // It's the first that's wanted and isn't circled, which with no circles is the first that's
-  // wanted.
-  spec pairs = joints(@puzzle.originals)
-  spec first_wanted = pairs.find_where(pair => is_wanted(pair, self))
-  spec first_uncircled =
-    pairs.find_where(pair => is_wanted(pair, self) and not is_in(pair, circled))
-  claim if first_uncircled is not none { result == first_uncircled }
-  claim if circled.is_empty() { result == first_wanted }
-
-  // No hint is spent on a circled word while the player has anything else to go on.
-  claim if result is some(position) and pairs.get(position) is some(hint) and is_in(hint, circled) {
-    result == first_wanted
-      and pairs.all(pair => not is_wanted(pair, self) or is_in(pair, circled))
-      and @notebook().all(note => note is not :together(_, _) or note.is_true_of(@mounts))
-  }
-
-  proof joints_settle_it(@mounts, @puzzle.originals)
-  offered = joints(@puzzle.originals)
-  uncircled = offered.find_where(joint => @is_news(joint) and not joint.is_true_of(circled))
-  if uncircled is not none or @has_a_joint_to_mend() { return uncircled }
-  offered.find_where(joint => @is_news(joint))
-}
-
-fn Game.is_news(self, joint: Note) -> Bool {
-  not (joint.is_true_of(@mounts) or @telegrams.has(joint) or @puzzle.notes.has(joint))
-}
-
-fn Game.has_a_joint_to_mend(self) -> Bool {
-  @notebook().any(note => note is :together(_, _) and not note.is_true_of(@mounts))
-}
-
-// The two bones are on different plinths, and nothing in the notebook joins them.
-spec fn is_wanted(pair: Note, game: Game) -> Bool {
-  not is_in(pair, game.mounts) and not game.notebook().has(pair)
-}
-
-// One of these words has both bones.
-spec fn is_in(pair: Note, words: [Mount]) -> Bool {
-  pair is :together(first, second) and words.any(word => word.has(first) and word.has(second))
-}
-
-// Only the originals have every joint right.
-proof fn joints_settle_it(mounts: [Mount], originals: [Mount]) {
-  require is_regrouping(mounts, originals)
-  claim is_same_grouping(mounts, originals)
-    or joints(originals).any(joint => joint is :together(_, _) and not joint.is_true_of(mounts))
-
-  offered = joints(originals)
-  if originals.find_where(original => not mounts.has(original)) is some(i) {
-    // An original that's on no plinth has one of its two joints broken.
-    prove not offered[2 * i].is_true_of(mounts) or not offered[2 * i + 1].is_true_of(mounts)
-  } else {
-    prove is_same_grouping(mounts, originals)
-  }
-}
-
-// Notes that join each head to its middle, and each middle to its tail.
-fn joints(originals: [Mount]) -> List<Note> {
-  claim every joint in result { joint is :together(_, _) and joint.is_true_of(originals) }
-
-  // Saved hints are positions in this list, so its order can't change.
-  claim result.size == 2 * originals.size
-  claim every i, mount in originals {
-    result[2 * i] == :together(mount.bone(:head), mount.bone(:middle))
-      and result[2 * i + 1] == :together(mount.bone(:middle), mount.bone(:tail))
-  }
-
-  var found = List<Note>()
-  for mount in originals {
-    found.push(:together(mount.bone(:head), mount.bone(:middle)))
-    found.push(:together(mount.bone(:middle), mount.bone(:tail)))
-  }
-
-  found
 }
 
 // The plinth that this bone is on.

@@ -1,6 +1,7 @@
 import random
 import ./dig { Collection, Wing }
 import ./game { Progress }
+import ./hints
 import ./worksheet { Marks }
 import ./worksheet_model { Paper }
 
@@ -46,7 +47,7 @@ test "the steps are the model's among telegrams and a player's own marks, right 
     var progress = Progress {}
     var sheet = Worksheet(found.start, Marks {}), paper = Paper(found.originals, found.notes)
     for turn in 0..30 {
-      if rng.below(6) == 0 and Game(found, progress).next_hint([]) is some(position) {
+      if rng.below(6) == 0 and hints.next_hint(Game(found, progress), []) is some(position) {
         progress.hints.push(position)
         paper.notebook.insert(0, Game(found, progress).telegrams[progress.hints.size - 1])
       }
