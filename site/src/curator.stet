@@ -9,6 +9,7 @@ import ./rules/game { Game, Progress }
 import ./rules/hints
 import ./rules/journal { Journal }
 import ./rules/steps
+import ./rules/undo { undone }
 import ./rules/worksheet { Mark, Marks, Worksheet }
 
 live store = storage.slot("the-wrong-head", Journal())
@@ -74,7 +75,7 @@ pub fn swap(made: Swap) {
 }
 
 pub fn undo() {
-  if @can_undo { save(@progress.undone(@puzzle)) }
+  if @can_undo { save(undone(@progress, @puzzle)) }
 }
 
 // The marks are kept, and so are the hints and the steps, since they can't be unseen.

@@ -55,48 +55,15 @@ pub fn Game.new(take puzzle: Puzzle, progress: Progress) -> Game {
   game
 }
 
-// Takes back the last swap that was made, along with any impossible ones that were saved after it.
-pub fn Progress.undone(self, puzzle: Puzzle) -> Progress {
-  claim result == Progress { ..self, swaps: result.swaps }
-  claim result.swaps.size <= @swaps.size and result.swaps == @swaps[..result.swaps.size]
-  claim if not is_same_grouping(mounts_after(@swaps, puzzle), puzzle.originals) {
-    swaps_made(result.swaps, puzzle) == max(swaps_made(@swaps, puzzle) - 1, 0)
-  }
-
-  kept = @swaps.find_last_where(swap => swap.is_possible(puzzle.start.size)) else 0
-  proof possible_swaps_count(@swaps, puzzle)
-  proof possible_swaps_count(@swaps[..kept], puzzle)
-  proof a_win_is_final(@swaps, kept, puzzle)
-  Progress { ..self, swaps: @swaps[..kept] }
-}
-
-// Until the puzzle is solved, every swap that's possible is made.
-proof fn possible_swaps_count(swaps: [Swap], puzzle: Puzzle) {
-  claim mounts_after(swaps, puzzle).size == puzzle.start.size
-  claim is_same_grouping(mounts_after(swaps, puzzle), puzzle.originals)
-    or swaps_made(swaps, puzzle) == swaps.count(swap => swap.is_possible(puzzle.start.size))
-
-  if swaps.size > 0 { possible_swaps_count(swaps[..swaps.size - 1], puzzle) }
-}
-
-proof fn a_win_is_final(swaps: [Swap], done: Int, puzzle: Puzzle) {
-  require 0 <= done <= swaps.size
-  claim if is_same_grouping(mounts_after(swaps[..done], puzzle), puzzle.originals) {
-    mounts_after(swaps, puzzle) == mounts_after(swaps[..done], puzzle)
-  }
-
-  if done < swaps.size { a_win_is_final(swaps[..swaps.size - 1], done, puzzle) }
-}
-
 // The start, with each swap that's allowed made in turn.
-spec fn mounts_after(swaps: [Swap], puzzle: Puzzle) -> [Mount] {
+pub spec fn mounts_after(swaps: [Swap], puzzle: Puzzle) -> [Mount] {
   last = swaps.last() else return puzzle.start
   before = mounts_after(swaps[..swaps.size - 1], puzzle)
   if is_allowed(last, before, puzzle) { swapped(before, last) } else { before }
 }
 
 // How many of the swaps were allowed when their turn came.
-spec fn swaps_made(swaps: [Swap], puzzle: Puzzle) -> Int {
+pub spec fn swaps_made(swaps: [Swap], puzzle: Puzzle) -> Int {
   last = swaps.last() else return 0
   earlier = swaps[..swaps.size - 1]
   swaps_made(earlier, puzzle) + Int(is_allowed(last, mounts_after(earlier, puzzle), puzzle))
