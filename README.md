@@ -228,7 +228,7 @@ pear really is edible, or that its drawing looks like a cherry. If you know a wo
 the catalog lacks, you may find a second answer, which is refused. The placard shows what the
 catalog knows of each word, or says "not in the catalog".
 
-The rude list, site/src/rules/data/unprintable.txt, is the limit: the bones can still spell a rude
+The rude list, site/src/rules/data/rude.txt, is the limit: the bones can still spell a rude
 word that it lacks. It's in ROT13, and leaves out everyday words such as COOT, NIP and DIKE.
 
 A browser that crashes can lose its latest moves, even a win, since it may take up to a minute to
@@ -250,7 +250,7 @@ wings and the search all decide which skeletons have which number. After a chang
 links and unfinished games could refer to other puzzles. So site/src/rules/dig.tests keeps digests
 of each wing, with the notes and without, and fails if any has changed.
 
-To ban another word, add it to unprintable.txt and not to avoided.txt. The rooms that can spell it
+To ban another word, add it to rude.txt and not to avoided.txt. The rooms that can spell it
 then have no puzzle, and the tests fail, until each has a new line in replacements.txt. This
 proposes the lines for one wing, and after adding them you'll need to renew that wing's digests:
 

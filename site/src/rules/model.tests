@@ -6,7 +6,7 @@ import ./notes { Note }
 
 const word_file: Str = embed "data/words.txt"
 const trait_file: Str = embed "data/traits.txt"
-const rude_file: Str = embed "data/unprintable.txt"
+const rude_file: Str = embed "data/rude.txt"
 const rude_words: Set<Text> = Set.of(rude_file.words().list().map(word => rot13(word)))
 pub const known_words: Set<Text> = Set.of(word_file.words().list().map(word => "{word}"))
 
