@@ -254,7 +254,7 @@ To ban another word, add it to rude.txt and not to avoided.txt. The rooms that c
 then have no puzzle, and the tests fail, until each has a new line in replacements.txt. This
 proposes the lines for one wing, and after adding them you'll need to renew that wing's digests:
 
-    stet eval site/src/rules/dig.tests -v 'lines_to_add(:gallery)'
+    stet eval site/src/rules/proposals.stet -v 'lines_to_add(:gallery)'
 
 ## The code
 

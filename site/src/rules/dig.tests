@@ -1,12 +1,11 @@
 import codec
 import sha256
 import ./bones { Bone }
+import ./groupings { all_groupings }
 import ./model
 import ./notes { Note }
-
-fn replacement_groupings(wing: Wing) -> Int {
-  if wing == :vaults { 3 } else { wing.groupings }
-}
+import ./search { is_only_wrong_in }
+import ./specimens
 
 test "trying every grouping finds one that fits, and more without the last note" {
   set_time_limit(2m)
@@ -40,7 +39,7 @@ test "in every collection, the model's notes narrow the groupings down to the or
     searched = all_groupings(found.originals)
     expect searched.size == left.size and Set.of(searched) == Set.of(left)
     is_replaced = replacements.originals_for(Collection { wing, number }) is not none
-    expect left.size >= if is_replaced { replacement_groupings(wing) } else { wing.groupings }
+    expect left.size >= if is_replaced and wing == :vaults { 3 } else { wing.groupings }
     for mounts in left {
       expect notes.fits(mounts, found.notes) == (mounts == found.originals)
     }
@@ -139,12 +138,6 @@ test "every numbered collection is still the puzzle that was published" {
   expect digest(puzzles.map(found => written_out(found))) == puzzles_digest(wing)
 }
 
-// What the room had before any puzzle was replaced.
-fn first_originals(room: Collection) -> List<Mount> {
-  var rng = room.rng()
-  find(room.wing, room.wing.groupings, edit rng)
-}
-
 // The words, whatever their order.
 fn answer(originals: [Mount]) -> List<Text> { originals.map(mount => model.word(mount)).sorted() }
 
@@ -164,7 +157,7 @@ test "of two rooms that had one answer, the lower number keeps it" {
   (lower, higher) =
     (Collection { wing: :cabinet, number: 58 }, Collection { wing: :cabinet, number: 89 })
   expect skeletons_of(lower.dig()) == "b-e-ll r-a-t l-o-g / l-e-g b-a-t r-o-ll"
-  expect answer(first_originals(higher)) == ["bat", "leg", "roll"]
+  expect answer(higher.first_originals()) == ["bat", "leg", "roll"]
   expect answer(higher.dig().originals) != ["bat", "leg", "roll"]
 }
 
@@ -183,7 +176,7 @@ test "a room keeps its first puzzle unless that could spell something rude, or w
   var earlier = Set<List<Text>>(), sound = List<Text>()
   for number in 1..=collections_per_wing {
     room = Collection { wing, number }
-    first = first_originals(room)
+    first = room.first_originals()
     is_faulty = model.can_be_rude(first) or earlier.has(answer(first))
     earlier.add(answer(first))
     expect (replacements.originals_for(room) is not none) == is_faulty
@@ -191,26 +184,4 @@ test "a room keeps its first puzzle unless that could spell something rude, or w
   }
 
   expect digest(sound) == sound_rooms_digest(wing)
-}
-
-// Proposes a line of data/replacements.txt for each room of the wing that needs one. It's a tool to
-// run by hand, as README.md says, and the tests above judge what it proposes.
-fn lines_to_add(wing: Wing) -> List<Text> {
-  rooms = List.filled_by(collections_per_wing, i => Collection { wing, number: Number(i + 1) })
-  present = rooms.map(room => replacements.originals_for(room) else first_originals(room))
-  var taken = Set.of(present.map(originals => answer(originals)))
-  var lines = List<Text>(), rng = random.new(Int(wing))
-  for i, room in rooms {
-    is_repeat = present[..i].any(earlier => answer(earlier) == answer(present[i]))
-    if not (is_repeat or model.can_be_rude(present[i])) { continue }
-    var proposed = copy present[i]
-    while model.can_be_rude(proposed) or taken.has(answer(proposed)) {
-      proposed = find(wing, replacement_groupings(wing), edit rng)
-    }
-
-    taken.add(answer(proposed))
-    lines.push("{wing.name} {room.number}: {row(proposed)}")
-  }
-
-  lines
 }
