@@ -1,11 +1,9 @@
 // The bone that the curator has picked up, by choosing it or by dragging it.
-import page
 import extra/sortable/dragging { Point }
 import ./curator
-import ./rules/bones { Bone, Role, Swap }
-
-// A bone that has just been swapped, and where it's gliding in from, in pixels.
-data Glide { bone: Bone, plinth: Int, from: Point }
+import ./glides
+import ./layout
+import ./rules/bones { Bone, Swap }
 
 // What the latest press on a bone has come to.
 type Stage =
@@ -26,7 +24,6 @@ pub var target: Size? = none  // The plinth that it would be dropped on.
 var grip = at_rest            // Where it was pressed, from its own corner.
 var is_by_finger = false
 var stage = Stage.quick
-var glides: List<Glide> = []
 
 live drag = dragging.drag<Bone>(
   on.lift: lift(value),
@@ -85,10 +82,6 @@ pub fn put_down() {
   lower()
 }
 
-pub fn glide_of(bone: Bone, plinth: Int) -> Point? {
-  @glides.first_where(glide => glide.bone == bone and glide.plinth == plinth)?.from
-}
-
 // A bone of the same role trades places with the one in hand, and any other is picked up instead.
 fn choose(bone: Bone) {
   if @held == bone {
@@ -114,18 +107,18 @@ fn lower() {
 fn follow() {
   bone = @lifted else return
   from = curator.game.plinth_of(bone) else return
-  (home, pointer) = (corner_of(from, bone.role), @drag.pointer)
+  (home, pointer) = (layout.corner_of(from, bone.role), @drag.pointer)
   @carried = Point { x: pointer.x - @grip.x - home.x, y: pointer.y - @grip.y - home.y }
   if @stage is :in_place(_) {
     has_only_rolled = @is_by_finger and @carried.x.hypot(@carried.y) <= finger_roll
-    if has_only_rolled or is_in(pointer, place_of(from, bone.role)) { return }
+    if has_only_rolled or layout.is_in_place_of(pointer, from, bone.role) { return }
   }
 
   @stage = :dragged(bone)
   @held = bone
   @target = none
   for plinth in 0..curator.game.mounts.size {
-    if plinth != from and is_in(pointer, page.rect("#plinth-{plinth}")) { @target = plinth }
+    if plinth != from and layout.is_over_plinth(pointer, plinth) { @target = plinth }
   }
 }
 
@@ -145,41 +138,8 @@ fn drop() {
 fn trade_with(to: Size) {
   bone = @held else return
   from = curator.game.plinth_of(bone) else return
-  other = curator.game.mounts[to].bone(bone.role)
-  (here, there) = (corner_of(from, bone.role), corner_of(to, bone.role))
-  (dx, dy) = (there.x - here.x, there.y - here.y)
-  glide([
-    Glide { bone, plinth: to, from: Point { x: @carried.x - dx, y: @carried.y - dy } },
-    Glide { bone: other, plinth: from, from: Point { x: dx, y: dy } },
-  ])
+  swap = Swap { role: bone.role, from, to }
+  glides.start(swap, curator.game.mounts, @carried)
   put_down()
-  curator.swap(Swap { role: bone.role, from, to })
-}
-
-action glide(started: List<Glide>) {
-  restart if running
-
-  @glides = started
-  await sleep(500ms)
-  @glides = []
-}
-
-fn selector_of(plinth: Int, role: Role) -> Text { "#plinth-{plinth} .bone.{role.name}" }
-
-fn corner_of(plinth: Int, role: Role) -> Point {
-  box = page.rect(selector_of(plinth, role)) else return at_rest
-  Point { x: box.x, y: box.y }
-}
-
-// A bone's place is its button, down to the foot of the label that hangs below it. The label goes
-// with the piece, so it's measured from that.
-fn place_of(plinth: Int, role: Role) -> page.Rect? {
-  button = selector_of(plinth, role)
-  (piece, label) = (try page.rect("{button} .piece"), try page.rect("{button} .tag"))
-  page.Rect { ..try page.rect(button), height: label.y + label.height - piece.y }
-}
-
-fn is_in(pointer: Point, area: page.Rect?) -> Bool {
-  box = area else return false
-  box.x <= pointer.x <= box.x + box.width and box.y <= pointer.y <= box.y + box.height
+  curator.swap(swap)
 }

@@ -1,5 +1,6 @@
 // One skeleton in its alcove, or the creature that it has become.
 import ../curator
+import ../glides
 import ../hand
 import ../rules/bones { Role }
 import ../rules/creature { Creature }
@@ -36,7 +37,7 @@ view BoneButton(creature: Creature, role: Role, plinth: Int) {
   live bone = creature.mount.bone(role)
   live is_held = hand.held == @bone
   live is_carried = hand.lifted == @bone
-  live glide = hand.glide_of(@bone, plinth)
+  live glide = glides.offset_of(@bone, plinth)
   live offset = if @is_carried { some(hand.carried) } else { @glide }
 
   <button
