@@ -5,35 +5,48 @@ import ./glides
 import ./layout
 import ./rules/bones { Bone, Swap }
 
-// What the latest press on a bone has come to.
-type Stage =
-  | quick           // It hasn't rested or slipped, so it's left to the browser's click.
-  | in_place(Bone)  // It has lifted the bone, but is still a tap.
-  | dragged(Bone)   // It has left the bone's place.
-  | tapped(Bone)    // A finger has let go in the bone's place, and its touch is about to end.
-  | over
+// How a press took hold of a bone. `point` is measured from the bone's own corner.
+data Grip { bone: Bone, point: Point, is_by_finger: Bool }
+
+// A press lifts its bone once a finger has rested on it or a mouse has moved a few pixels. The bone
+// then follows the pointer, at this `offset` from its place.
+data Carry { grip: Grip, offset: Point = at_rest, gesture: Gesture = :tap }
+
+type Gesture =
+  | tap                  // The pointer is still in the bone's place.
+  | drag(target: Size?)  // It has left, and the bone would be dropped on this plinth.
+
+// What to make of the events that the browser sends after a press. A tap reaches `choose` in one of
+// these ways:
+// - A key, or a press that never lifted its bone, chooses in `click`.
+// - A mouse that lifted its bone chooses in `drop`, and any click that follows is ignored.
+// - A finger that lifted its bone chooses a moment later, in `end_touch`, which can prevent its
+//   click. That would land on whatever the move had brought under the finger, such as Play again.
+type Ending = heed_click | ignore_click | choose_at_touch_end(Bone)
 
 const at_rest = Point { x: 0, y: 0 }
 
 // A browser lets a quick tap roll this many pixels, even past the edge of what it's on.
 const finger_roll = 15.0
 
-pub var held: Bone? = none
-pub var carried = at_rest     // How far the lifted bone is from its place.
-pub var target: Size? = none  // The plinth that it would be dropped on.
-var grip = at_rest            // Where it was pressed, from its own corner.
-var is_by_finger = false
-var stage = Stage.quick
+var chosen: Bone? = none
+var carry: Carry? = none
+var ending = Ending.heed_click
 
-live drag = dragging.drag<Bone>(
+pub live lifted = @carry?.grip.bone
+pub live offset = @carry?.offset else at_rest
+pub live target = if @carry?.gesture is some(:drag(plinth)) { plinth } else { none }
+live is_dragging = @carry?.gesture is some(:drag(_))
+
+// The bone that's shown as in hand. A drag takes over from the chosen one, and ends with neither.
+pub live held = if @is_dragging { @lifted } else { @chosen }
+
+live drag = dragging.drag<Grip>(
   on.lift: lift(value),
   on.follow: follow(),
   on.drop: drop(),
-  on.cancel: if @stage is :dragged(_) { put_down() } else { lower() },
+  on.cancel: if @is_dragging { put_down() } else { @carry = none },
 )
-
-// The bone that's following the pointer.
-pub live lifted = if @stage is :in_place(bone) | :dragged(bone) { some(bone) } else { none }
 
 // An undo, another room or another tab may take the bone away from under the hand.
 task let_go {
@@ -52,94 +65,98 @@ task keep_up {
   }
 }
 
-pub fn press(bone: Bone, event: PointerEvent) {
-  if @drag.begin(bone, event.handle) {
-    @grip = Point { x: event.x, y: event.y }
-    @is_by_finger = event.touch
-  }
-
-  // A second finger doesn't end the first one's drag.
-  if @lifted is none { @stage = :quick }
-}
-
-// A press that lifted its bone has been dealt with, though the browser may still end it with a
-// click. A click that comes from the keyboard has no count.
-pub fn click(bone: Bone, event: PointerEvent) {
-  if @stage == :quick or event.click_count == 0 { choose(bone) }
-}
-
-// Returns whether the touch was a slow tap, whose click has to be prevented. That would land on
-// whatever the move had brought under the finger, such as Play again.
-pub fn end_touch() -> Bool {
-  :tapped(bone) = @stage else return false
-  @stage = :over
-  choose(bone)
-  true
-}
-
-pub fn put_down() {
-  @held = none
-  lower()
-}
+// Choosing and swapping
 
 // A bone of the same role trades places with the one in hand, and any other is picked up instead.
 fn choose(bone: Bone) {
   if @held == bone {
     put_down()
-  } else if @held?.role == bone.role and curator.game.plinth_of(bone) is some(plinth) {
-    trade_with(plinth)
+  } else if @held is some(first)
+      and first.role == bone.role
+      and curator.game.plinth_of(bone) is some(plinth) {
+    trade(first, plinth)
   } else {
-    @held = bone
+    @chosen = bone
   }
 }
 
-fn lift(bone: Bone) {
-  @stage = :in_place(bone)
+fn trade(bone: Bone, to: Size) {
+  from = curator.game.plinth_of(bone) else return
+  swap = Swap { role: bone.role, from, to }
+  glides.start(swap, curator.game.mounts, @offset)
+  put_down()
+  curator.swap(swap)
+}
+
+pub fn put_down() {
+  @chosen = none
+  @carry = none
+}
+
+// A press, from its start to its end
+
+pub fn press(bone: Bone, event: PointerEvent) {
+  point = Point { x: event.x, y: event.y }
+  @drag.begin(Grip { bone, point, is_by_finger: event.touch }, event.handle)
+
+  // A second finger's tap doesn't disturb the first one's drag.
+  if @carry is none { @ending = :heed_click }
+}
+
+fn lift(grip: Grip) {
+  @carry = Carry { grip }
+  @ending = :ignore_click
   follow()
 }
 
-fn lower() {
-  if @lifted is not none { @stage = :over }
-  @target = none
-  @carried = at_rest
+fn follow() {
+  grip = @carry?.grip else return
+  from = curator.game.plinth_of(grip.bone) else return
+  (home, pointer) = (layout.corner_of(from, grip.bone.role), @drag.pointer)
+  moved = Point { x: pointer.x - grip.point.x - home.x, y: pointer.y - grip.point.y - home.y }
+  @carry = Carry { grip, offset: moved, gesture: gesture_now(grip, from, moved) }
 }
 
-fn follow() {
-  bone = @lifted else return
-  from = curator.game.plinth_of(bone) else return
-  (home, pointer) = (layout.corner_of(from, bone.role), @drag.pointer)
-  @carried = Point { x: pointer.x - @grip.x - home.x, y: pointer.y - @grip.y - home.y }
-  if @stage is :in_place(_) {
-    has_only_rolled = @is_by_finger and @carried.x.hypot(@carried.y) <= finger_roll
-    if has_only_rolled or layout.is_in_place_of(pointer, from, bone.role) { return }
+// A tap becomes a drag when the pointer leaves the bone's place, and stays one if it comes back.
+fn gesture_now(grip: Grip, from: Size, moved: Point) -> Gesture {
+  has_only_rolled = grip.is_by_finger and moved.x.hypot(moved.y) <= finger_roll
+  is_tap = not @is_dragging
+    and (has_only_rolled or layout.is_in_place_of(@drag.pointer, from, grip.bone.role))
+  if is_tap { :tap } else { :drag(target_under_pointer(from)) }
+}
+
+fn target_under_pointer(from: Size) -> Size? {
+  for plinth in 0..curator.game.mounts.size {
+    if plinth != from and layout.is_over_plinth(@drag.pointer, plinth) { return plinth }
   }
 
-  @stage = :dragged(bone)
-  @held = bone
-  @target = none
-  for plinth in 0..curator.game.mounts.size {
-    if plinth != from and layout.is_over_plinth(pointer, plinth) { @target = plinth }
-  }
+  none
 }
 
 fn drop() {
   // The page may have moved since the last frame.
   follow()
-  match @stage {
-    :in_place(bone) => {
-      lower()
-      if @is_by_finger { @stage = :tapped(bone) } else { choose(bone) }
+  dropped = @carry else return
+  grip = dropped.grip
+  match dropped.gesture {
+    :drag(some(plinth)) => trade(grip.bone, plinth)
+    :drag(none) => put_down()
+    :tap => {
+      @carry = none
+      if grip.is_by_finger { @ending = :choose_at_touch_end(grip.bone) } else { choose(grip.bone) }
     }
-    :dragged(_) => if @target is some(plinth) { trade_with(plinth) } else { put_down() }
-    else => {}
   }
 }
 
-fn trade_with(to: Size) {
-  bone = @held else return
-  from = curator.game.plinth_of(bone) else return
-  swap = Swap { role: bone.role, from, to }
-  glides.start(swap, curator.game.mounts, @carried)
-  put_down()
-  curator.swap(swap)
+// Returns whether the touch chose a bone, in which case its click has to be prevented.
+pub fn end_touch() -> Bool {
+  :choose_at_touch_end(bone) = @ending else return false
+  @ending = :ignore_click
+  choose(bone)
+  true
+}
+
+pub fn click(bone: Bone, event: PointerEvent) {
+  is_by_key = event.click_count == 0
+  if is_by_key or @ending == :heed_click { choose(bone) }
 }

@@ -7,20 +7,20 @@ with test_tabs
 
 const untouched: List<Text> = ["CLUB", "CROCK", "DAWN"]
 
-fn carry(tab: BrowserTab, bone: Str, to: Str) {
+fn drag_over(tab: BrowserTab, bone: Str, to: Str) {
   tab.point_at(bone, 50.0, 100.0)
   tab.pointer_down()
   tab.point_at(bone, 70.0, 120.0)
   tab.point_at(to, 30.0, 30.0)
 }
 
-fn chosen(tab: BrowserTab) -> List<Text> { tab.texts(css(".bone[aria-pressed=true] .tag")) }
+fn in_hand(tab: BrowserTab) -> List<Text> { tab.texts(css(".bone[aria-pressed=true] .tag")) }
 
 fn highlighted(tab: BrowserTab) -> List<Text> { tab.texts(css(".is-target .placard strong")) }
 
 test "a bone that's dropped anywhere on another skeleton trades with its own kind" {
   tab = open_tab("/")
-  carry(tab, "head CL", "tail WN")
+  drag_over(tab, "head CL", "tail WN")
   expect tab.texts(css(".is-target .placard strong")) == ["DAWN"]
   tab.pointer_up()
   expect words(tab) == ["DUB", "CROCK", "CLAWN"]
@@ -29,7 +29,7 @@ test "a bone that's dropped anywhere on another skeleton trades with its own kin
 
 test "a carried bone stays under the pointer" {
   tab = open_tab("/")
-  carry(tab, "head CL", "tail CK")
+  drag_over(tab, "head CL", "tail CK")
   (piece, under) = (tab.bounding_box(css(".is-carried")), tab.bounding_box("tail CK"))
   expect (piece.x + 50.0 - (under.x + 30.0)).abs() < 1.5
   expect (piece.y + 100.0 - (under.y + 30.0)).abs() < 1.5
@@ -37,7 +37,7 @@ test "a carried bone stays under the pointer" {
 
 test "a bone that's dropped on the notes, or on its own skeleton, goes back" {
   tab = open_tab("/")
-  carry(tab, "head CL", "head D")
+  drag_over(tab, "head CL", "head D")
   tab.point_at(each(css(".notebook"), "tail B", "head CL"), 30.0, 30.0)
   expect tab.count(css(".is-target")) == 0
   tab.pointer_up()
@@ -48,7 +48,7 @@ test "a bone that's dropped on the notes, or on its own skeleton, goes back" {
 
 test "Escape calls off a drag" {
   tab = open_tab("/")
-  carry(tab, "head CL", "head D")
+  drag_over(tab, "head CL", "head D")
   tab.press("escape")
   tab.pointer_up()
   expect words(tab) == untouched and tab.count(css("[aria-pressed=true]")) == 0
@@ -57,7 +57,7 @@ test "Escape calls off a drag" {
 test "a drag takes over from a bone that was already chosen" {
   tab = open_tab("/")
   tab.click("head CR")
-  carry(tab, "head CL", "head D")
+  drag_over(tab, "head CL", "head D")
   tab.pointer_up()
   expect words(tab) == ["DUB", "CROCK", "CLAWN"]
 }
@@ -95,24 +95,24 @@ test "the keyboard can swap, and the focus stays on the plinth" {
 
 test "the keyboard chooses and swaps after a drag" {
   tab = open_tab("/")
-  carry(tab, "head CL", "head D")
+  drag_over(tab, "head CL", "head D")
   tab.pointer_up()
   tab.press_in("middle O", "enter")
-  expect chosen(tab) == ["O"]
+  expect in_hand(tab) == ["O"]
   tab.press_in("middle A", "enter")
-  expect words(tab) == ["DUB", "CRACK", "CLOWN"] and chosen(tab) == []
+  expect words(tab) == ["DUB", "CRACK", "CLOWN"] and in_hand(tab) == []
 }
 
 test "Undo calls off a drag, and letting go then swaps nothing" {
   tab = open_tab("/")
   swap(tab, "middle O", "middle A")
-  carry(tab, "head CL", "head D")
+  drag_over(tab, "head CL", "head D")
   expect highlighted(tab) == ["DOWN"] and tab.count(css(".is-carried")) == 1
   tab.press("ctrl+z")
-  expect words(tab) == untouched and chosen(tab) == []
+  expect words(tab) == untouched and in_hand(tab) == []
   expect tab.count(css(".is-carried, .is-target")) == 0
   tab.pointer_up()
-  expect words(tab) == untouched and chosen(tab) == []
+  expect words(tab) == untouched and in_hand(tab) == []
 }
 
 test "a second finger's tap doesn't disturb the first one's drag" {
@@ -124,18 +124,18 @@ test "a second finger's tap doesn't disturb the first one's drag" {
   tab.finger_up(finger: 2)
   expect highlighted(tab) == ["DAWN"] and words(tab) == untouched
   tab.finger_up()
-  expect words(tab) == ["DUB", "CROCK", "CLAWN"] and chosen(tab) == []
+  expect words(tab) == ["DUB", "CROCK", "CLAWN"] and in_hand(tab) == []
 }
 
 test "a dragged bone is the one in hand, so the keyboard can swap it or put it down" {
   (bone, after) = each(("head D", "DUB CROCK CLAWN"), ("head CL", "CLUB CROCK DAWN"))
   tab = open_tab("/")
   tab.click("tail B")
-  carry(tab, "head CL", "head CR")
-  expect chosen(tab) == ["CL"] and advice(tab) == "Choose another head to swap with CL."
+  drag_over(tab, "head CL", "head CR")
+  expect in_hand(tab) == ["CL"] and advice(tab) == "Choose another head to swap with CL."
   tab.press_in(bone, "enter")
   tab.pointer_up()
-  expect words(tab).join(" ") == after and chosen(tab) == []
+  expect words(tab).join(" ") == after and in_hand(tab) == []
 }
 
 fn hold(tab: BrowserTab, bone: Str, time: Duration) {
@@ -145,7 +145,7 @@ fn hold(tab: BrowserTab, bone: Str, time: Duration) {
 }
 
 fn expect_just_the_heads_swapped(tab: BrowserTab) {
-  expect words(tab) == ["DUB", "CROCK", "CLAWN"] and chosen(tab) == []
+  expect words(tab) == ["DUB", "CROCK", "CLAWN"] and in_hand(tab) == []
   tab.click("Undo")
   expect words(tab) == untouched and tab.is_disabled("Undo")
 }
@@ -173,9 +173,9 @@ test "a slow tap picks up a bone of another kind, and a second one puts it down"
   tab = open_touch_screen(390, 844)
   tab.tap("head CL")
   hold(tab, "tail WN", 1s)
-  expect chosen(tab) == ["WN"] and words(tab) == untouched
+  expect in_hand(tab) == ["WN"] and words(tab) == untouched
   hold(tab, "tail WN", 1s)
-  expect chosen(tab) == [] and words(tab) == untouched
+  expect in_hand(tab) == [] and words(tab) == untouched
 }
 
 test "a finger's drag takes over from a bone that was already chosen" {
@@ -185,7 +185,7 @@ test "a finger's drag takes over from a bone that was already chosen" {
   wait(300ms)
   tab.finger_move("middle O", 28.0, 43.0)
   tab.finger_up()
-  expect words(tab) == ["CLUB", "DOCK", "CRAWN"] and chosen(tab) == []
+  expect words(tab) == ["CLUB", "DOCK", "CRAWN"] and in_hand(tab) == []
 }
 
 test "a swipe that begins on a bone scrolls the page, and chooses nothing" {
@@ -195,7 +195,7 @@ test "a swipe that begins on a bone scrolls the page, and chooses nothing" {
   tab.finger_move("head CR", 28.0, each(20.0, -80.0))
   tab.finger_up()
   expect tab.bounding_box("head CR").y < top
-  expect words(tab) == untouched and chosen(tab) == []
+  expect words(tab) == untouched and in_hand(tab) == []
 }
 
 // A plain model of the bones on show, a plinth at a time, and of which one is chosen.
@@ -271,7 +271,7 @@ test "any press that stays in its bone's place is a tap, and any that leaves it 
 
     wait(500ms)
     expect tab.texts(css(".bone .tag")) == model.bones
-    expect chosen(tab) == if model.chosen is some(it) { [copy model.bones[it]] } else { [] }
+    expect in_hand(tab) == if model.chosen is some(it) { [copy model.bones[it]] } else { [] }
     expect tab.count(css(".is-carried, .is-target")) == 0
     if tab.is_visible("Play again") {
       tab.click("Play again")
@@ -286,7 +286,7 @@ test "a slow tap may roll just past a bone's edge, as a quick one may" {
   wait(each(0ms, 1s))
   tab.finger_move("head CL", -4.0, 43.0)
   tab.finger_up()
-  expect chosen(tab) == ["CL"]
+  expect in_hand(tab) == ["CL"]
 }
 
 test "a press that's interrupted in its place leaves the chosen bone chosen" {
@@ -294,9 +294,9 @@ test "a press that's interrupted in its place leaves the chosen bone chosen" {
   tab.tap("head CL")
   tab.finger_down("head D", 28.0, 43.0)
   wait(each(0ms, 1s))
-  expect chosen(tab) == ["CL"]
+  expect in_hand(tab) == ["CL"]
   tab.cancel_touch()
-  expect chosen(tab) == ["CL"] and words(tab) == untouched
+  expect in_hand(tab) == ["CL"] and words(tab) == untouched
   expect tab.count(css(".is-carried")) == 0
 }
 
@@ -310,7 +310,7 @@ test "a slow tap that wins presses nothing in the report, which scrolls under th
 }
 
 // Drags a bone by its middle, in a window that's too short for the page.
-fn carry_in_short_window(bone: Str, to: Str, x: F64, y: F64) -> BrowserTab {
+fn drag_in_short_window(bone: Str, to: Str, x: F64, y: F64) -> BrowserTab {
   tab = open_tab("/")
   tab.resize(800, 600)
   tab.hover(bone)
@@ -326,7 +326,7 @@ fn turn_wheel(tab: BrowserTab, distance: F64) {
 }
 
 test "a bone that's dropped after a scroll goes to the skeleton that's now under it" {
-  tab = carry_in_short_window("head CL", "head CR", 50.0, 100.0)
+  tab = drag_in_short_window("head CL", "head CR", 50.0, 100.0)
   piece = tab.bounding_box(css(".is-carried"))
   expect highlighted(tab) == ["CROCK"]
   turn_wheel(tab, 2000.0)
@@ -337,12 +337,12 @@ test "a bone that's dropped after a scroll goes to the skeleton that's now under
 }
 
 test "a bone goes back if a scroll has left no other skeleton under it" {
-  tab = carry_in_short_window("head CL", "tail CK", 50.0, 100.0)
+  tab = drag_in_short_window("head CL", "tail CK", 50.0, 100.0)
   expect highlighted(tab) == ["CROCK"]
   turn_wheel(tab, 2000.0)
   expect highlighted(tab) == []
   tab.pointer_up()
-  expect words(tab) == untouched and chosen(tab) == []
+  expect words(tab) == untouched and in_hand(tab) == []
 }
 
 test "however the page moves under a drag, the bone trades with the skeleton under the pointer" {
@@ -387,5 +387,5 @@ test "while a bone glides in, a press where its label will be chooses it" {
   tab.finger_down(bone_at(0), home.width / 2.0, label.y + label.height / 2.0 - home.y)
   wait(each(0ms, 1s))
   tab.finger_up()
-  expect chosen(tab) == ["D"]
+  expect in_hand(tab) == ["D"]
 }

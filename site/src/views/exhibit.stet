@@ -38,7 +38,7 @@ view BoneButton(creature: Creature, role: Role, plinth: Int) {
   live is_held = hand.held == @bone
   live is_carried = hand.lifted == @bone
   live glide = glides.offset_of(@bone, plinth)
-  live offset = if @is_carried { some(hand.carried) } else { @glide }
+  live offset = if @is_carried { some(hand.offset) } else { @glide }
 
   <button
     class="plain bone {role.name}"
