@@ -37,6 +37,21 @@ test "the advice speaks of one note in the singular" {
   expect advice(tab) == "They're all words, but 1 note disagrees."
 }
 
+test "the example in README.md plays as it's shown there" {
+  tab = open_tab("/")
+  for (first, second, skeletons, ticks) in [
+    ("middle O", "middle A", "CLUB, CRACK, DOWN", "Agrees Disagrees Disagrees"),
+    ("tail B", "tail CK", "CLUCK, CRAB, DOWN", "Agrees Agrees Disagrees"),
+    ("head CL", "head D", "DUCK, CRAB, CLOWN", "Agrees Agrees Agrees"),
+  ] {
+    swap(tab, first, second)
+    expect words(tab).join(", ") == skeletons and verdicts(tab).join(" ") == ticks
+  }
+
+  expect tab.texts(css(".report h2, .report p")).join(" ")
+    == "A flawless restoration! With no hints, it took you 3 swaps. It can't be done in fewer."
+}
+
 test "the right words win, and then the bones stay put" {
   tab = open_tab("/")
   solve_first_collection(tab)

@@ -83,7 +83,7 @@ test "a telegram is quoted first, and neither Undo, Start over nor Clear marks f
   expect report(tab)[1].starts_with("With 2 hints, it took you 3 swaps.")
 }
 
-test "the newest telegram is on top and is quoted first, and its reason outlasts closing the catalog" {
+test "the newest telegram is on top and is quoted first, and a reason outlasts Close" {
   tab = open_tab("/")
   notes = tab.texts(css(".note p"))
   tab.click("Hint")
