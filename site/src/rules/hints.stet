@@ -58,7 +58,10 @@ pub fn next_hint(game: Game, circled: [Mount]) -> Size? {
 
   proof pairs_settle_it(game.mounts, game.puzzle.originals)
   (offered, notebook) = (pairs_of(game.puzzle.originals), game.notebook())
-  prove every pair in offered { is_news(pair, notebook, game.mounts) == is_wanted(pair, game) }
+  prove every pair in offered {
+    is_news(pair, notebook, game.mounts) == is_wanted(pair, game)
+  }
+
   uncircled = offered.find_where(
     pair => is_news(pair, notebook, game.mounts) and not is_circled(pair, circled)
   )
